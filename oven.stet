@@ -1,0 +1,1 @@
+// Simulates a pizza oven with a stone floor, for a game that trains cooks.
