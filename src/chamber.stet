@@ -1,0 +1,83 @@
+// The air and the dome, which share one temperature. The stone and the toppings draw on it, the
+// open door drains it, and the burner makes up what it can.
+//
+// Here and in the other modules about heat, floats are in degrees Celsius, joules, seconds, meters
+// and kilograms.
+
+import ./layout { Exposure, Layout }
+
+// Time passes in steps of this size. It's short enough that nothing overshoots the temperature that
+// it's heading for, even on the thinnest pizza beside the hottest fire.
+pub const step_milliseconds = 100
+pub const step_seconds = F64(step_milliseconds) / 1000.0
+
+const capacity_per_floor_area = 12_000.0  // J/K per m²
+const door_loss_per_width = 30.0          // W/K per m
+const convection = 15.0                   // W/K per m²
+const radiation = 0.85 * 5.67e-8          // An emissivity, times the Stefan-Boltzmann constant.
+
+pub type Chamber {
+  pub readonly temperature: F64,
+  pub is_door_open: Bool = false,
+  thermostat: F64,
+  room: F64,
+  spare_watts: F64,
+  capacity: F64,
+  door_loss: F64,
+  // The heat that has been given out in this step. The temperature only changes when the step
+  // finishes, so it doesn't matter who is served first.
+  given: F64 = 0.0,
+}
+
+pub fn Chamber.new(layout: Layout) -> Chamber {
+  bounds = layout.floor.bounds()
+  Chamber {
+    temperature: F64(layout.thermostat),
+    thermostat: F64(layout.thermostat),
+    room: F64(layout.room_temperature),
+    spare_watts: F64(layout.spare_watts),
+    capacity: capacity_per_floor_area * F64(bounds.width * bounds.depth) / 1e6,
+    door_loss: door_loss_per_width * F64(layout.door_width) / 1e3,
+  }
+}
+
+// Returns the temperature of all that a surface sees above it, with the fires and the draft.
+pub fn Chamber.temperature_above(self, exposure: Exposure) -> F64 {
+  heat = @temperature_with_glow(exposure)
+  heat + (@room - heat) * @draft(exposure)
+}
+
+// Heats `area` of a surface for one step, and returns the joules that each square meter gained.
+pub fn Chamber.heat(edit self, exposure: Exposure, surface: F64, area: F64) -> F64 {
+  draft = @draft(exposure)
+  gained = (1.0 - draft) * transfer(from: @temperature_with_glow(exposure), to: surface)
+  @given += gained * area
+  gained - draft * transfer(from: surface, to: @room)
+}
+
+pub fn Chamber.finish_step(edit self) {
+  lost = if @is_door_open { @door_loss * (@temperature - @room) } else { 0.0 }
+  gained = (@spare_watts - lost) * step_seconds - @given
+
+  // The burner turns down when the oven reaches its thermostat.
+  @temperature = min(@temperature + gained / @capacity, @thermostat)
+  @given = 0.0
+}
+
+fn Chamber.temperature_with_glow(self, exposure: Exposure) -> F64 {
+  @temperature + exposure.glow * max(@temperature - @room, 0.0)
+}
+
+fn Chamber.draft(self, exposure: Exposure) -> F64 {
+  if @is_door_open { exposure.draft } else { 0.0 }
+}
+
+// Returns the joules that cross a square meter of air in one step.
+fn transfer(from: F64, to: F64) -> F64 {
+  (radiation * (radiance(from) - radiance(to)) + convection * (from - to)) * step_seconds
+}
+
+fn radiance(celsius: F64) -> F64 {
+  kelvin = celsius + 273.15
+  (kelvin * kelvin) * (kelvin * kelvin)
+}
