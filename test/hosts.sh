@@ -1,0 +1,14 @@
+#!/bin/sh
+# Builds the library for C, and runs its callers. It runs in the package's folder.
+set -eu
+
+stet build --lib c oven.stet -o dist/c
+
+# The sanitizer also fails a caller that leaks what the library gave it.
+compile() {
+  cc -O2 -Wall -Wextra -Werror -fsanitize=address -iquote dist/c "hosts/c/$1.c" \
+    dist/c/oven_rt.c dist/c/liboven.a -pthread -o "dist/$1"
+}
+
+compile test_oven
+dist/test_oven
