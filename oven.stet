@@ -44,7 +44,7 @@ export fn Oven.advance(edit self, milliseconds: Milliseconds) {
   @leftover_milliseconds = odd_time % step_milliseconds
 
   for _ in 0..steps {
-    @stone.step(edit @chamber)
+    @stone.finish_step(edit @chamber)
     @chamber.finish_step()
   }
 }

@@ -2,6 +2,7 @@
 
 import ./geometry { Disc, Point, Rectangle }
 import ./layout { Fire, Layout }
+import ./recipe { Limits, Recipe, Topping }
 
 pub fn at(x: Int, y: Int) -> Point { Point { x, y } }
 
@@ -32,5 +33,17 @@ pub fn dome() -> Layout {
     thermostat: 400,
     spare_watts: 5000,
     room_temperature: 20,
+  }
+}
+
+pub fn margherita() -> Recipe {
+  Recipe {
+    diameter: 300,
+    thickness: 3,
+    toppings: List.filled(8, Topping { grams: 20, moisture: 65 }),
+    start_temperature: 20,
+    ideal_floor: 420,
+    base: Limits { least: 40.0, most: 70.0 },
+    top: Limits { least: 35.0, most: 65.0 },
   }
 }

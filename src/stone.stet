@@ -4,8 +4,9 @@
 //
 // The grid is always a rectangle, so the stone of a round floor continues under the walls.
 
+import math { tau }
 import ./chamber { Chamber, step_seconds }
-import ./geometry { Point }
+import ./geometry { Disc, Point }
 import ./layout { Exposure, Layout }
 
 // In millimeters.
@@ -16,12 +17,30 @@ const conductivity = 1.2           // W/K per m
 const capacity_per_volume = 1.8e6  // J/K per m³
 const surface_thickness = 0.005
 const surface_capacity = capacity_per_volume * surface_thickness  // J/K per m²
+const surface_to_crust = 42.0                                     // W/K per m²
 const surface_to_core = 150.0                                     // W/K per m²
 
 // The share of the difference between two neighboring cores that crosses over in one step.
 const spread_per_step = conductivity / capacity_per_volume * step_seconds / tile_area
 
-type Tile { surface: F64, core: F64, exposure: Exposure }
+// What covers a tile is found at this many points along each of its sides.
+const samples_per_side = 4
+
+type Tile {
+  surface: F64,
+  core: F64,
+  exposure: Exposure,
+  // The share that pizzas have covered in this step, and the joules that they've drawn, per m² of
+  // tile. The tile only changes when the step finishes, so it doesn't matter which pizza is first.
+  covered: F64 = 0.0,
+  drawn: F64 = 0.0,
+}
+
+// The tiles that one wedge rests on, each with the share of it that the wedge covers.
+pub type Footprint { shares: Map<Size, F64> }
+
+// The stone under one wedge, averaged over its area.
+pub data Patch { area: F64, temperature: F64, exposure: Exposure }
 
 pub type Stone {
   pub readonly columns: Size,
@@ -61,12 +80,72 @@ pub fn Stone.temperature_at(self, point: Point) -> F64 {
 // Returns the surface's temperature at each tile, row by row.
 pub fn Stone.temperatures(self) -> List<F64> { @tiles.map(tile => tile.surface) }
 
-pub fn Stone.step(edit self, edit chamber: Chamber) {
+// Divides a disc on the floor into `count` equal wedges. The first begins at `degrees`, which are
+// measured from the x axis toward the y axis, and the others follow in that direction.
+pub fn Stone.footprints(self, disc: Disc, degrees: Int, count: Size) -> List<Footprint> {
+  require count > 0
+
+  var footprints = List.filled(count, Footprint { shares: Map() })
+  spacing = tile_size / samples_per_side
+  radius = disc.diameter.ceil_div(2)
+  for down in (disc.y - radius) / spacing..(disc.y + radius).ceil_div(spacing) {
+    for across in (disc.x - radius) / spacing..(disc.x + radius).ceil_div(spacing) {
+      dx = (F64(across) + 0.5) * F64(spacing) - F64(disc.x)
+      dy = (F64(down) + 0.5) * F64(spacing) - F64(disc.y)
+      if (dx * dx + dy * dy).sqrt() >= F64(disc.diameter) / 2.0 { continue }
+
+      turns = dy.atan2(dx) / tau - F64(degrees) / 360.0
+      wedge = (turns * F64(count)).floor().to_int() else panic("an angle is finite")
+      tile = down / samples_per_side * @columns + across / samples_per_side
+      footprints[wedge.floor_mod(count)].shares.get_or_insert(tile, 0.0) += 1.0
+        / F64(samples_per_side * samples_per_side)
+    }
+  }
+
+  footprints
+}
+
+pub fn Stone.patch(self, footprint: Footprint) -> Patch {
+  var total = 0.0, temperature = 0.0, glow = 0.0, draft = 0.0
+  for index, share in footprint.shares {
+    tile = @tiles[index]
+    total += share
+    temperature += share * tile.surface
+    glow += share * tile.exposure.glow
+    draft += share * tile.exposure.draft
+  }
+
+  Patch {
+    area: total * tile_area,
+    temperature: temperature / total,
+    exposure: Exposure { glow: glow / total, draft: draft / total },
+  }
+}
+
+// Heats a crust for one step, and returns the joules that each square meter of it gained. Meanwhile
+// it shades the stone from the chamber.
+pub fn Stone.heat(edit self, footprint: Footprint, crust: F64) -> F64 {
+  var total = 0.0, given = 0.0
+  for index, share in footprint.shares {
+    edit tile = @tiles[index]
+    drawn = share * surface_to_crust * (tile.surface - crust) * step_seconds
+    tile.covered += share
+    tile.drawn += drawn
+    total += share
+    given += drawn
+  }
+
+  given / total
+}
+
+pub fn Stone.finish_step(edit self, edit chamber: Chamber) {
   for edit tile in @tiles {
-    from_above = chamber.heat(tile.exposure, tile.surface, tile_area)
+    bare = 1.0 - tile.covered
+    from_above = bare * chamber.heat(tile.exposure, tile.surface, bare * tile_area)
     from_core = surface_to_core * (tile.core - tile.surface) * step_seconds
-    tile.surface += (from_above + from_core) / surface_capacity
+    tile.surface += (from_above + from_core - tile.drawn) / surface_capacity
     tile.core -= from_core / @core_capacity
+    (tile.covered, tile.drawn) = (0.0, 0.0)
   }
 
   for row in 0..@rows {

@@ -1,3 +1,5 @@
+import math { pi }
+import ./geometry { Rectangle }
 import ./samples { at, deck, is_near }
 
 test "a chilled core draws heat from its four neighbors alike, and none is lost" {
@@ -5,7 +7,7 @@ test "a chilled core draws heat from its four neighbors alike, and none is lost"
   var stone = Stone.new(deck(), chamber)
   chilled = 5 * stone.columns + 5
   stone.tiles[chilled].core = 200.0
-  stone.step(edit chamber)
+  stone.finish_step(edit chamber)
 
   for neighbor in [chilled - 1, chilled + 1, chilled - stone.columns, chilled + stone.columns] {
     expect is_near(stone.tiles[neighbor].core, 300.0 - 0.01666, 1e-4)
@@ -25,4 +27,75 @@ test "a point reads the tile that it's in, even on a wall" {
   expect [at(0, 0), at(19, 19), at(20, 0), at(0, 20), at(640, 640)].map(
     x => stone.temperature_at(x)
   ) == [0.0, 0.0, 1.0, 32.0, 1023.0]
+}
+
+fn soaked(layout: Layout) -> Stone { Stone.new(layout, Chamber.new(layout)) }
+
+test "wedges go round from the x axis toward the y axis, starting at the given angle" {
+  var stone = soaked(deck())
+
+  // Each quarter of the floor has its own temperature, in that order.
+  for index, edit tile in stone.tiles {
+    (is_right, is_back) = (index % 32 >= 16, index / 32 >= 16)
+    tile.surface = if is_back {
+      if is_right { 0.0 } else { 1.0 }
+    } else if is_right {
+      3.0
+    } else {
+      2.0
+    }
+  }
+
+  turns = each(0..4)
+  footprints = stone.footprints(Disc { x: 320, y: 320, diameter: 300 }, 90 * turns, 4)
+  for index, footprint in footprints {
+    expect stone.patch(footprint).temperature == F64((index + turns) % 4)
+  }
+}
+
+type Offset = Int where 0 <= it < 20
+
+test "each thin wedge of the smallest pizza rests on the stone" (
+  x: Offset,
+  y: Offset,
+  degrees: u16,
+) {
+  stone = soaked(deck())
+  var area = 0.0
+  for footprint in stone.footprints(Disc { x: 50 + x, y: 50 + y, diameter: 100 }, degrees, 32) {
+    expect not footprint.shares.is_empty()
+    area += stone.patch(footprint).area
+  }
+
+  expect is_near(area / (pi * 0.05 * 0.05), 1.0, 0.04)
+}
+
+test "a pizza that touches all four walls stays on the grid" {
+  side = each(100, 101, 119, 120, 122)
+  stone = soaked(Layout { ..deck(), floor: :rectangular(Rectangle { width: side, depth: side }) })
+  disc = Disc { x: side / 2, y: side / 2, diameter: side / 2 * 2 }
+  expect is_near(stone.patch(stone.footprints(disc, 0, 1)[0]).temperature, 300.0, 1e-9)
+}
+
+test "the stone loses what a crust gains, and only where it's covered" {
+  var chamber = Chamber.new(deck()), stone = soaked(deck())
+  footprint = stone.footprints(Disc { x: 320, y: 320, diameter: 300 }, 0, 1)[0]
+  gained = stone.heat(footprint, 100.0) * stone.patch(footprint).area
+  stone.finish_step(edit chamber)
+
+  var lost = 0.0
+  for index, tile in stone.tiles {
+    expect (tile.surface < 300.0) == footprint.shares.has(index)
+    lost += (300.0 - tile.surface) * surface_capacity * tile_area
+  }
+
+  expect gained > 50.0 and is_near(lost, gained, 1e-6)
+}
+
+test "covered stone gets nothing from the chamber" {
+  var chamber = Chamber.new(deck()), stone = soaked(deck())
+  for edit tile in stone.tiles { (tile.surface, tile.core) = (200.0, 200.0) }
+  _ = stone.heat(stone.footprints(Disc { x: 320, y: 320, diameter: 300 }, 0, 8)[0], 200.0)
+  stone.finish_step(edit chamber)
+  expect stone.temperature_at(at(410, 350)) == 200.0 and stone.temperature_at(at(230, 350)) > 200.0
 }
