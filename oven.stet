@@ -1,14 +1,20 @@
 // Simulates a pizza oven with a stone floor, for a game that trains cooks.
 
 import ./src/chamber { Chamber, step_milliseconds }
-import ./src/geometry { Point }
+import ./src/geometry { Disc, Length, Point }
 import ./src/layout { BadLayout, Layout }
+import ./src/pizza { Pizza, PizzaId, PizzaReport }
+import ./src/recipe { Recipe }
 import ./src/stone { Stone }
 
 // The side of each square in a FloorMap, in millimeters.
 export const tile_size = stone.tile_size
 
 pub type Milliseconds = Int where 0 <= it
+
+// Why an action was refused. A refused action changes nothing. A fire is named by its position in
+// the layout's list.
+pub type Refusal = door_closed | no_such_pizza | off_floor | hits_fire(Size) | hits_pizza(PizzaId)
 
 // The stone's surface, as square tiles that cover the floor's bounding rectangle.
 pub data FloorMap {
@@ -22,6 +28,9 @@ pub type Oven {
   layout: Layout,
   chamber: Chamber,
   stone: Stone,
+  // In the order that they were loaded.
+  pizzas: List<Pizza> = [],
+  next_id: PizzaId = 1,
   // Time that has passed, but doesn't yet add up to a step.
   leftover_milliseconds: Int where 0 <= it < step_milliseconds = 0,
 }
@@ -37,6 +46,22 @@ export fn Oven.open_door(edit self) { @chamber.is_door_open = true }
 
 export fn Oven.close_door(edit self) { @chamber.is_door_open = false }
 
+// Puts a raw pizza on the stone, at an angle of 0.
+export fn Oven.load(edit self, recipe: Recipe, center: Point) -> PizzaId fails Refusal {
+  if not @chamber.is_door_open { fail :door_closed }
+  place = @free_place(center, recipe.diameter)
+
+  id = @next_id
+  @next_id += 1
+  @pizzas.push(Pizza.new(id, recipe, place, @stone))
+  id
+}
+
+// Takes a pizza out for good, and returns how it turned out.
+export fn Oven.take_out(edit self, id: PizzaId) -> PizzaReport fails Refusal {
+  @pizzas.remove(@reach(id)).report()
+}
+
 // Lets time pass. It makes no difference how the time is divided among calls.
 export fn Oven.advance(edit self, milliseconds: Milliseconds) {
   odd_time = @leftover_milliseconds + milliseconds % step_milliseconds
@@ -44,10 +69,17 @@ export fn Oven.advance(edit self, milliseconds: Milliseconds) {
   @leftover_milliseconds = odd_time % step_milliseconds
 
   for _ in 0..steps {
+    for edit pizza in @pizzas { pizza.bake(edit @stone, edit @chamber) }
     @stone.finish_step(edit @chamber)
     @chamber.finish_step()
   }
 }
+
+// Returns how a pizza is doing, or none if it isn't in the oven.
+export fn Oven.pizza(self, id: PizzaId) -> PizzaReport? { @pizzas[try @find(id)].report() }
+
+// Returns how every pizza is doing, in the order that they were loaded.
+export fn Oven.all_pizzas(self) -> List<PizzaReport> { @pizzas.map(pizza => pizza.report()) }
 
 // Returns the temperature of the air and the dome, in degrees Celsius.
 export fn Oven.air_temperature(self) -> F64 { @chamber.temperature }
@@ -59,4 +91,27 @@ export fn Oven.floor_temperature(self, point: Point) -> F64? {
 
 export fn Oven.floor_map(self) -> FloorMap {
   FloorMap { columns: @stone.columns, rows: @stone.rows, temperatures: @stone.temperatures() }
+}
+
+fn Oven.find(self, id: PizzaId) -> Size? { @pizzas.find_where(pizza => pizza.id == id) }
+
+// Returns the position in the list of a pizza that the cook wants to handle.
+fn Oven.reach(self, id: PizzaId) -> Size fails Refusal {
+  if not @chamber.is_door_open { fail :door_closed }
+  @find(id) else fail :no_such_pizza
+}
+
+// Returns the disc that a pizza would cover, or fails with what's in its way.
+fn Oven.free_place(self, center: Point, diameter: Length) -> Disc fails Refusal {
+  place = Disc.at(center, diameter) else fail :off_floor
+  if not @layout.floor.holds(place) { fail :off_floor }
+  if @layout.fires.find_where(fire => fire.place.overlaps(place)) is some(index) {
+    fail :hits_fire(index)
+  }
+
+  if @pizzas.first_where(pizza => pizza.place.overlaps(place)) is some(pizza) {
+    fail :hits_pizza(pizza.id)
+  }
+
+  place
 }

@@ -1,5 +1,6 @@
 import ./src/geometry { Rectangle }
-import ./src/samples { at, deck, dome, is_near }
+import ./src/recipe { Doneness, Limits, Topping }
+import ./src/samples { at, deck, dome, is_near, margherita }
 
 fn Oven.stone_at(self, x: Int, y: Int) -> F64 {
   @floor_temperature(at(x, y)) else panic("the tests ask about points on the floor")
@@ -38,4 +39,138 @@ test "an open door cools the air and the front of the floor, and they recover wh
   oven.close_door()
   oven.advance(30_000)
   expect oven.air_temperature() == 300.0 and oven.stone_at(320, 50) > chilled + 3.0
+}
+
+fn opened(layout: Layout) -> Oven {
+  var oven = Oven.new(layout)
+  oven.open_door()
+  oven
+}
+
+fn Oven.look(self, id: PizzaId) -> PizzaReport {
+  @pizza(id) else panic("the tests look at pizzas that are in the oven")
+}
+
+// Bakes with the door closed, and then opens it again.
+fn Oven.bake(edit self, seconds: Size) {
+  @close_door()
+  @advance(seconds * 1000)
+  @open_door()
+}
+
+// Returns how the first wedge of a pizza is after baking alone in the middle of a deck.
+fn first_wedge(recipe: Recipe, seconds: Size) -> pizza.WedgeReport {
+  var oven = opened(deck())
+  id = oven.load(recipe, at(320, 320))
+  oven.bake(seconds)
+  oven.take_out(id).wedges[0]
+}
+
+test "a pizza goes only where it's clear of the walls, the fire and the others" {
+  var oven = opened(dome())
+  first = oven.load(margherita(), at(350, 400))
+  expect oven.load(
+    margherita(),
+    each(at(150, 150), at(-1, 500), at(500, Int.max_value())),
+  ) fails :off_floor
+  expect oven.load(margherita(), at(650, 701)) fails :hits_fire(0)
+  expect oven.load(margherita(), at(649, 400)) fails :hits_pizza(1)
+  expect oven.all_pizzas().map(pizza => pizza.id) == [first]
+
+  expect oven.load(margherita(), at(650, 400)) == 2 and oven.load(margherita(), at(650, 700)) == 3
+}
+
+test "nothing goes in or out through a closed door" {
+  var oven = opened(deck())
+  id = oven.load(margherita(), at(150, 150))
+  oven.close_door()
+  expect oven.load(margherita(), at(450, 450)) fails :door_closed
+  expect oven.take_out(id) fails :door_closed
+}
+
+test "a pizza that's taken out frees its place, but not its id" {
+  var oven = opened(deck())
+  first = oven.load(margherita(), at(320, 320))
+  expect oven.take_out(first).place == Disc { x: 320, y: 320, diameter: 300 }
+  expect oven.load(margherita(), at(320, 320)) != first
+  expect oven.pizza(first) is none
+  expect oven.take_out(first) fails :no_such_pizza
+}
+
+test "on a deck, a pizza is ready in six or seven minutes, and burnt in ten" {
+  var oven = opened(deck())
+  id = oven.load(margherita(), at(320, 320))
+  var seen = List<Doneness>()
+  for seconds in [240, 150, 210] {
+    oven.bake(seconds)
+    seen.push(oven.look(id).doneness)
+  }
+
+  expect seen == [:underdone, :ready, :burnt]
+}
+
+test "one wet wedge keeps the whole pizza from being ready" {
+  var recipe = margherita(), oven = opened(deck())
+  recipe.toppings[5] = Topping { grams: 50, moisture: 90 }
+  recipe.base.least = 30.0  // A heavy topping also chills its crust, but this is about its top.
+  id = oven.load(recipe, at(320, 320))
+  oven.bake(390)
+
+  report = oven.look(id)
+  expect report.doneness == :underdone
+  for index, wedge in report.wedges {
+    expect wedge.base_doneness == :ready and (wedge.top_doneness == :ready) == (index != 5)
+  }
+}
+
+test "water boils out of a topping, once it's hot" {
+  expect is_near(first_wedge(margherita(), 30).topping_water, 13.0, 1e-9)
+  expect 5.0 < first_wedge(margherita(), 300).topping_water < 10.0
+}
+
+test "a thick crust, or a cold one, browns later" {
+  usual = first_wedge(margherita(), 150).base
+  expect first_wedge(Recipe { ..margherita(), thickness: 8 }, 150).base < usual - 3.0
+  expect first_wedge(Recipe { ..margherita(), start_temperature: 4 }, 150).base < usual - 0.5
+}
+
+test "a pizza leaves a cold spot, which fades slowly and gives the next one a pale base" {
+  var oven = opened(deck())
+  first = oven.load(margherita(), at(160, 480))
+  oven.bake(390)
+  _ = oven.take_out(first)
+  chilled = oven.stone_at(160, 480)
+  expect chilled < 250.0 and oven.stone_at(480, 160) > 299.0
+
+  var rested = copy oven
+  rested.bake(300)
+  expect chilled + 15.0 < rested.stone_at(160, 480) < 285.0
+
+  on_cold = oven.load(margherita(), at(160, 480))
+  on_fresh = oven.load(margherita(), at(480, 160))
+  oven.bake(390)
+  expect oven.look(on_fresh).doneness == :ready
+  expect oven.look(on_cold).wedges.all(wedge => wedge.base_doneness == :underdone)
+}
+
+test "pizzas compete for a weak burner" {
+  var alone = opened(Layout { ..deck(), spare_watts: 600 })
+  id = alone.load(margherita(), at(160, 480))
+  var crowded = copy alone
+  for center in [at(480, 480), at(160, 160), at(480, 160)] {
+    _ = crowded.load(margherita(), center)
+  }
+
+  alone.bake(300)
+  crowded.bake(300)
+  expect crowded.air_temperature() < alone.air_temperature() - 30.0
+  expect crowded.look(id).wedges[0].top < alone.look(id).wedges[0].top - 10.0
+}
+
+test "an open door leaves the wedges that face it pale" {
+  var oven = opened(deck())
+  id = oven.load(margherita(), at(320, 200))
+  oven.advance(300_000)
+  wedges = oven.look(id).wedges
+  expect wedges[5].top < wedges[1].top / 2.0
 }

@@ -25,6 +25,7 @@ const spread_per_step = conductivity / capacity_per_volume * step_seconds / tile
 
 // What covers a tile is found at this many points along each of its sides.
 const samples_per_side = 4
+const sample_share = 1.0 / F64(samples_per_side * samples_per_side)
 
 type Tile {
   surface: F64,
@@ -97,8 +98,7 @@ pub fn Stone.footprints(self, disc: Disc, degrees: Int, count: Size) -> List<Foo
       turns = dy.atan2(dx) / tau - F64(degrees) / 360.0
       wedge = (turns * F64(count)).floor().to_int() else panic("an angle is finite")
       tile = down / samples_per_side * @columns + across / samples_per_side
-      footprints[wedge.floor_mod(count)].shares.get_or_insert(tile, 0.0) += 1.0
-        / F64(samples_per_side * samples_per_side)
+      footprints[wedge.floor_mod(count)].shares.get_or_insert(tile, 0.0) += sample_share
     }
   }
 

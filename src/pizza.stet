@@ -1,0 +1,92 @@
+// A pizza in the oven: its wedges, and where they lie.
+
+import math { pi }
+import ./chamber { Chamber }
+import ./geometry { Disc }
+import ./recipe { Browning, Doneness, Recipe, combine }
+import ./stone { Footprint, Stone }
+import ./wedge { Heat, Wedge }
+
+// An oven never gives out the same one twice.
+pub type PizzaId = Int
+pub type Angle = Int where 0 <= it < 360
+
+pub data WedgeReport {
+  base: Browning,
+  top: Browning,
+  base_doneness: Doneness,
+  top_doneness: Doneness,
+  // The water that's left in the topping, in grams.
+  topping_water: F64,
+}
+
+pub data PizzaReport {
+  id: PizzaId,
+  place: Disc,
+  // Where the first wedge begins, in degrees from the x axis toward the y axis. The others follow
+  // it in that direction.
+  angle: Angle,
+  // Burnt if any base or top is burnt, ready if all are ready, and otherwise underdone.
+  doneness: Doneness,
+  // In the order of the recipe's toppings, however the pizza has been turned.
+  wedges: List<WedgeReport>,
+}
+
+pub type Pizza {
+  pub readonly id: PizzaId,
+  pub readonly recipe: Recipe,
+  pub readonly place: Disc,
+  pub readonly angle: Angle = 0,
+  pub readonly wedges: List<Wedge>,
+  // What each wedge rests on.
+  footprints: List<Footprint>,
+}
+
+pub fn Pizza.new(id: PizzaId, recipe: Recipe, place: Disc, stone: Stone) -> Pizza {
+  wedges = recipe.toppings.map(topping => Wedge.new(recipe, topping, wedge_area(recipe)))
+  Pizza { id, recipe, place, wedges, footprints: stone.footprints(place, 0, wedges.size) }
+}
+
+// Bakes for one step.
+pub fn Pizza.bake(edit self, edit stone: Stone, edit chamber: Chamber) {
+  for index, footprint in @footprints {
+    edit wedge = @wedges[index]
+    patch = stone.patch(footprint)
+    below = Heat {
+      temperature: patch.temperature,
+      joules: stone.heat(footprint, wedge.crust.temperature),
+    }
+
+    above = Heat {
+      temperature: chamber.temperature_above(patch.exposure),
+      joules: chamber.heat(patch.exposure, wedge.topping.temperature, patch.area),
+    }
+
+    wedge.bake(below, above)
+  }
+}
+
+pub fn Pizza.report(self) -> PizzaReport {
+  wedges = @wedges.map(wedge => report_wedge(wedge, @recipe))
+  var doneness = Doneness.ready
+  for wedge in wedges {
+    doneness = combine(doneness, combine(wedge.base_doneness, wedge.top_doneness))
+  }
+
+  PizzaReport { id: @id, place: @place, angle: @angle, doneness, wedges }
+}
+
+fn report_wedge(wedge: Wedge, recipe: Recipe) -> WedgeReport {
+  WedgeReport {
+    base: wedge.base,
+    top: wedge.top,
+    base_doneness: recipe.base.judge(wedge.base),
+    top_doneness: recipe.top.judge(wedge.top),
+    topping_water: wedge.topping.water * wedge_area(recipe) * 1e3,
+  }
+}
+
+fn wedge_area(recipe: Recipe) -> F64 {
+  radius = F64(recipe.diameter) / 2e3
+  pi * radius * radius / F64(recipe.toppings.size)
+}
