@@ -57,6 +57,19 @@ export fn Oven.load(edit self, recipe: Recipe, center: Point) -> PizzaId fails R
   id
 }
 
+// Turns a pizza where it lies. Positive degrees go from the x axis toward the y axis.
+export fn Oven.turn(edit self, id: PizzaId, degrees: Int) fails Refusal {
+  index = @reach(id)
+  @pizzas[index].turn(degrees, @stone)
+}
+
+// Lifts a pizza to another place, without turning it. Nothing is checked along the way there.
+export fn Oven.move(edit self, id: PizzaId, center: Point) fails Refusal {
+  index = @reach(id)
+  place = @free_place(center, @pizzas[index].place.diameter, moving: id)
+  @pizzas[index].move(place, @stone)
+}
+
 // Takes a pizza out for good, and returns how it turned out.
 export fn Oven.take_out(edit self, id: PizzaId) -> PizzaReport fails Refusal {
   @pizzas.remove(@reach(id)).report()
@@ -101,15 +114,18 @@ fn Oven.reach(self, id: PizzaId) -> Size fails Refusal {
   @find(id) else fail :no_such_pizza
 }
 
-// Returns the disc that a pizza would cover, or fails with what's in its way.
-fn Oven.free_place(self, center: Point, diameter: Length) -> Disc fails Refusal {
+// Returns the disc that a pizza would cover, or fails with what's in its way. One that's `moving`
+// isn't in its own way.
+fn Oven.free_place(self, center: Point, diameter: Length, moving: PizzaId? = none) -> Disc
+    fails Refusal {
   place = Disc.at(center, diameter) else fail :off_floor
   if not @layout.floor.holds(place) { fail :off_floor }
   if @layout.fires.find_where(fire => fire.place.overlaps(place)) is some(index) {
     fail :hits_fire(index)
   }
 
-  if @pizzas.first_where(pizza => pizza.place.overlaps(place)) is some(pizza) {
+  if @pizzas.first_where(pizza => pizza.id != moving and pizza.place.overlaps(place))
+      is some(pizza) {
     fail :hits_pizza(pizza.id)
   }
 

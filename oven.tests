@@ -80,11 +80,13 @@ test "a pizza goes only where it's clear of the walls, the fire and the others" 
   expect oven.load(margherita(), at(650, 400)) == 2 and oven.load(margherita(), at(650, 700)) == 3
 }
 
-test "nothing goes in or out through a closed door" {
+test "nothing can be handled through a closed door" {
   var oven = opened(deck())
   id = oven.load(margherita(), at(150, 150))
   oven.close_door()
   expect oven.load(margherita(), at(450, 450)) fails :door_closed
+  expect oven.turn(id, 90) fails :door_closed
+  expect oven.move(id, at(450, 450)) fails :door_closed
   expect oven.take_out(id) fails :door_closed
 }
 
@@ -94,6 +96,8 @@ test "a pizza that's taken out frees its place, but not its id" {
   expect oven.take_out(first).place == Disc { x: 320, y: 320, diameter: 300 }
   expect oven.load(margherita(), at(320, 320)) != first
   expect oven.pizza(first) is none
+  expect oven.turn(first, 90) fails :no_such_pizza
+  expect oven.move(first, at(320, 320)) fails :no_such_pizza
   expect oven.take_out(first) fails :no_such_pizza
 }
 
@@ -173,4 +177,71 @@ test "an open door leaves the wedges that face it pale" {
   oven.advance(300_000)
   wedges = oven.look(id).wedges
   expect wedges[5].top < wedges[1].top / 2.0
+}
+
+test "turns add up, in either direction and of any size" {
+  var oven = opened(deck())
+  id = oven.load(margherita(), at(320, 320))
+  for (degrees, angle) in [
+    (90, 90),
+    (-100, 350),
+    (730, 0),
+    (Int.max_value(), 7),
+    (Int.min_value(), 359),
+  ] {
+    oven.turn(id, degrees)
+    expect oven.look(id).angle == angle
+  }
+}
+
+test "a quarter turn keeps each wedge's browning, and brings two others to the fire" {
+  var oven = opened(dome())
+  id = oven.load(margherita(), at(500, 500))
+  oven.bake(45)
+  before = oven.look(id).wedges
+  expect before.find_max_by(wedge => wedge.top) is some(1 | 2)
+
+  oven.turn(id, 90)
+  expect oven.look(id).wedges == before
+
+  oven.bake(15)
+  after = oven.look(id).wedges
+  expect List.filled_by(8, i => after[i].base - before[i].base).find_max_by(gain => gain)
+    is some(0 | 7)
+}
+
+test "beside a fire, a pizza is only ever ready if it's turned" {
+  is_turned = each(false, true)
+  var oven = opened(dome())
+  id = oven.load(margherita(), at(500, 500))
+  oven.bake(50)
+  if is_turned { oven.turn(id, 180) }
+  while oven.look(id).doneness == :underdone { oven.bake(1) }
+  expect oven.look(id).doneness == if is_turned { Doneness.ready } else { Doneness.burnt }
+}
+
+test "a pizza can move across its own place, but not onto another's" {
+  var oven = opened(deck())
+  id = oven.load(margherita(), at(150, 150))
+  _ = oven.load(margherita(), at(490, 150))
+  oven.move(id, at(190, 150))
+  expect oven.move(id, at(191, 150)) fails :hits_pizza(2)
+  expect oven.move(id, at(149, 150)) fails :off_floor
+  expect oven.look(id).place.center() == at(190, 150)
+}
+
+test "a pizza that's moved to fresh stone keeps its history, and its base browns faster" {
+  var stayed = opened(deck())
+  id = stayed.load(margherita(), at(160, 480))
+  stayed.turn(id, 30)
+  stayed.bake(200)
+
+  var moved = copy stayed
+  moved.move(id, at(480, 160))
+  expect moved.look(id).wedges == stayed.look(id).wedges and moved.look(id).angle == 30
+
+  stayed.bake(100)
+  moved.bake(100)
+  expect moved.look(id).wedges[0].base > stayed.look(id).wedges[0].base + 3.0
+  expect moved.stone_at(160, 480) > stayed.stone_at(160, 480) and moved.stone_at(480, 160) < 270.0
 }

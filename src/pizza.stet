@@ -47,6 +47,17 @@ pub fn Pizza.new(id: PizzaId, recipe: Recipe, place: Disc, stone: Stone) -> Pizz
   Pizza { id, recipe, place, wedges, footprints: stone.footprints(place, 0, wedges.size) }
 }
 
+// Turns the pizza about its center, by any number of degrees in either direction.
+pub fn Pizza.turn(edit self, degrees: Int, stone: Stone) {
+  @angle = (@angle + degrees.floor_mod(360)) % 360
+  @footprints = stone.footprints(@place, @angle, @wedges.size)
+}
+
+pub fn Pizza.move(edit self, place: Disc, stone: Stone) {
+  @place = place
+  @footprints = stone.footprints(@place, @angle, @wedges.size)
+}
+
 // Bakes for one step.
 pub fn Pizza.bake(edit self, edit stone: Stone, edit chamber: Chamber) {
   for index, footprint in @footprints {
