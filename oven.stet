@@ -4,6 +4,7 @@ import ./src/chamber { Chamber, step_milliseconds }
 import ./src/geometry { Disc, Length, Point }
 import ./src/layout { BadLayout, Layout }
 import ./src/pizza { Pizza, PizzaId, PizzaReport }
+import ./src/placement { Space }
 import ./src/recipe { Recipe }
 import ./src/stone { Stone }
 
@@ -93,6 +94,15 @@ export fn Oven.pizza(self, id: PizzaId) -> PizzaReport? { @pizzas[try @find(id)]
 
 // Returns how every pizza is doing, in the order that they were loaded.
 export fn Oven.all_pizzas(self) -> List<PizzaReport> { @pizzas.map(pizza => pizza.report()) }
+
+// Returns the center of the free place whose stone is closest all over to the recipe's ideal
+// temperature, or none if the pizza fits nowhere. Ties go to the place that's farthest from the
+// floor's middle, which leaves room for more.
+export fn Oven.best_place(self, recipe: Recipe) -> Point? {
+  obstacles = @layout.fires.map(fire => fire.place) + @pizzas.map(pizza => pizza.place)
+  space = Space { floor: @layout.floor, obstacles }
+  space.best_place(recipe.diameter, recipe.ideal_floor, @stone)?.center()
+}
 
 // Returns the temperature of the air and the dome, in degrees Celsius.
 export fn Oven.air_temperature(self) -> F64 { @chamber.temperature }

@@ -245,3 +245,47 @@ test "a pizza that's moved to fresh stone keeps its history, and its base browns
   expect moved.look(id).wedges[0].base > stayed.look(id).wedges[0].base + 3.0
   expect moved.stone_at(160, 480) > stayed.stone_at(160, 480) and moved.stone_at(480, 160) < 270.0
 }
+
+test "on an even floor, the best places fill a deck without wasting room" {
+  (across, deep) = (each(1..=4), each(1..=3))
+  sides = Rectangle { width: 320 * across, depth: 320 * deep }
+  var oven = opened(Layout { ..deck(), floor: :rectangular(sides), door_width: 320 })
+  recipe = Recipe { ..margherita(), diameter: 320 }
+  while oven.best_place(recipe) is some(center) { _ = oven.load(recipe, center) }
+  expect oven.all_pizzas().size == across * deep
+}
+
+test "a gap is found even if only one point in it will do" {
+  var oven = opened(Layout { ..deck(), floor: :rectangular(Rectangle { width: 906, depth: 302 }) })
+  recipe = Recipe { ..margherita(), diameter: 302 }
+  _ = oven.load(recipe, at(151, 151))
+  _ = oven.load(recipe, at(755, 151))
+  expect oven.best_place(recipe) == at(453, 151)
+  expect oven.best_place(Recipe { ..recipe, diameter: each(303, 5000) }) is none
+}
+
+test "the best place avoids cold spots, unless the recipe wants cooler stone" {
+  var oven = opened(deck())
+  ids = [at(150, 490), at(490, 490), at(150, 150)].map(center => oven.load(margherita(), center))
+  oven.bake(120)
+  for id in ids { _ = oven.take_out(id) }
+
+  hot = oven.best_place(margherita()) else panic("the oven is empty")
+  expect hot.x >= 440 and hot.y <= 200
+  cool = oven.best_place(Recipe { ..margherita(), ideal_floor: 250 }) else panic("it's empty")
+  expect is_near(oven.stone_at(cool.x, cool.y), 253.0, 2.0)
+}
+
+test "a recipe that wants more heat is sent closer to the fire" {
+  oven = Oven.new(dome())
+  places = [400, 440, 600].filter_map(ideal_floor => oven.best_place(Recipe {
+    ..margherita(),
+    ideal_floor,
+  }))
+
+  [mild, hot, fierce] = places.map(center => oven.stone_at(center.x, center.y)) else {
+    panic("the oven is empty")
+  }
+
+  expect mild == 400.0 and is_near(hot, 440.0, 15.0) and fierce > 480.0
+}

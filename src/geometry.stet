@@ -15,6 +15,9 @@ pub data Disc { x: Coordinate, y: Coordinate, diameter: Length }
 
 pub data Rectangle { width: Length, depth: Length }
 
+// The points from (left, front) to (right, back), with both included.
+pub data Square { left: Coordinate, front: Coordinate, right: Coordinate, back: Coordinate }
+
 // The floor's outline in millimeters. A round one has a diameter, and touches the lines x = 0 and
 // y = 0.
 pub type Floor = rectangular(Rectangle) | round(Length)
@@ -29,6 +32,20 @@ pub fn Disc.center(self) -> Point { Point { x: @x, y: @y } }
 // Discs that only touch don't overlap.
 pub fn Disc.overlaps(self, other: Disc) -> Bool {
   is_shorter(@x - other.x, @y - other.y, @diameter + other.diameter)
+}
+
+// Returns whether this overlaps every disc of that diameter whose center is among `centers`.
+pub fn Disc.blocks_all(self, centers: Square, diameter: Length) -> Bool {
+  farthest_x = max(@x - centers.left, centers.right - @x)
+  farthest_y = max(@y - centers.front, centers.back - @y)
+  is_shorter(farthest_x, farthest_y, @diameter + diameter)
+}
+
+// Returns whether this overlaps any disc of that diameter whose center is among `centers`.
+pub fn Disc.blocks_any(self, centers: Square, diameter: Length) -> Bool {
+  nearest_x = max(max(centers.left - @x, @x - centers.right), 0)
+  nearest_y = max(max(centers.front - @y, @y - centers.back), 0)
+  is_shorter(nearest_x, nearest_y, @diameter + diameter)
 }
 
 // Returns the smallest rectangle that holds the floor.

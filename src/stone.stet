@@ -6,7 +6,7 @@
 
 import math { tau }
 import ./chamber { Chamber, step_seconds }
-import ./geometry { Disc, Point }
+import ./geometry { Disc, Point, Square }
 import ./layout { Exposure, Layout }
 
 // In millimeters.
@@ -80,6 +80,12 @@ pub fn Stone.temperature_at(self, point: Point) -> F64 {
 
 // Returns the surface's temperature at each tile, row by row.
 pub fn Stone.temperatures(self) -> List<F64> { @tiles.map(tile => tile.surface) }
+
+// Returns the points of a tile, given its position in `temperatures`.
+pub fn Stone.area_of(self, tile: Size) -> Square {
+  (left, front) = (tile % @columns * tile_size, tile / @columns * tile_size)
+  Square { left, front, right: left + tile_size - 1, back: front + tile_size - 1 }
+}
 
 // Divides a disc on the floor into `count` equal wedges. The first begins at `degrees`, which are
 // measured from the x axis toward the y axis, and the others follow in that direction.

@@ -1,0 +1,84 @@
+// Finds the best free place for a pizza. The stone is compared tile by tile, but room is looked for
+// millimeter by millimeter, so that a pizza that only just fits is never turned away.
+
+import ./geometry { Disc, Floor, Length, Square }
+import ./stone { Stone, tile_size }
+
+// A floor, and all that stands on it.
+pub data Space { floor: Floor, obstacles: List<Disc> }
+
+// Returns a free place in the tile whose stone is closest to the `ideal` temperature, or none if
+// there's no room.
+pub fn Space.best_place(self, diameter: Length, ideal: Int, stone: Stone) -> Disc? {
+  costs = mismatches(stone.temperatures(), stone.columns, diameter, ideal)
+  var tiles = List.filled_by(costs.size, tile => tile)
+  tiles.sort_by(tile => {
+    area = stone.area_of(tile)
+    (costs[tile], tie_break(@floor, area.left + tile_size / 2, area.front + tile_size / 2))
+  })
+
+  for tile in tiles {
+    if @free_place_among(stone.area_of(tile), diameter) is some(place) { return place }
+  }
+
+  none
+}
+
+// Orders places that are equally good: farthest from the floor's middle first, then the back, then
+// the left. Filling the corners first leaves room for the most pizzas. If the back came first, the
+// third pizza on a deck for four would nestle between the other two, and use up both front places.
+fn tie_break(floor: Floor, x: Int, y: Int) -> (Int, Int, Int) {
+  (dx, dy) = (2 * x - floor.bounds().width, 2 * y - floor.bounds().depth)
+  (-(dx * dx + dy * dy), -y, x)
+}
+
+fn Space.free_place_among(self, centers: Square, diameter: Length) -> Disc? {
+  // Most tiles are either deep inside an obstacle's reach or far from it, so settle those first.
+  if @obstacles.any(obstacle => obstacle.blocks_all(centers, diameter)) { return none }
+  nearby = @obstacles.filter(obstacle => obstacle.blocks_any(centers, diameter))
+
+  var free = List<Disc>()
+  for y in centers.front..centers.back + 1 {
+    for x in centers.left..centers.right + 1 {
+      place = Disc { x, y, diameter }
+      if @floor.holds(place) and not nearby.any(obstacle => obstacle.overlaps(place)) {
+        free.push(place)
+      }
+    }
+  }
+
+  free.min_by(place => tie_break(@floor, place.x, place.y))
+}
+
+// For a pizza in the middle of each tile, returns how far the stone under it is from `ideal`, as
+// the mean square in whole degrees. Squares count against stone that's only right on average, and
+// whole numbers make equal places tie exactly.
+fn mismatches(temperatures: [F64], columns: Size, diameter: Length, ideal: Int) -> List<Int> {
+  // Running totals give the sum over any run of tiles by one subtraction.
+  var totals: List<Int> = [0]
+  for index, temperature in temperatures {
+    degrees = temperature.round().to_int() else panic("the stone's temperature is finite")
+    totals.push(totals[index] + (degrees - ideal) * (degrees - ideal))
+  }
+
+  // How many tiles the pizza covers to each side of its center, by distance from its middle row.
+  reach = diameter / (2 * tile_size)
+  half_widths = List.filled_by(reach + 1, away => {
+    (diameter * diameter / (4 * tile_size * tile_size) - away * away).isqrt()
+  })
+
+  rows = temperatures.size / columns
+  List.filled_by(temperatures.size, index => {
+    (row, column) = (index / columns, index % columns)
+    var sum = 0, count = 0
+    for covered in max(row - reach, 0)..min(row + reach + 1, rows) {
+      half_width = half_widths[(covered - row).abs()]
+      start = covered * columns + max(column - half_width, 0)
+      end = covered * columns + min(column + half_width + 1, columns)
+      sum += totals[end] - totals[start]
+      count += end - start
+    }
+
+    sum / count
+  })
+}
