@@ -1,7 +1,7 @@
 // Simulates a pizza oven with a stone floor, for a game that trains cooks.
 
 import ./src/chamber { Chamber, step_milliseconds }
-import ./src/geometry { Disc, Length, Point }
+import ./src/geometry { Disc, Length, Point, are_apart, is_within }
 import ./src/layout { BadLayout, Layout }
 import ./src/pizza { Pizza, PizzaId, PizzaReport }
 import ./src/placement { Space }
@@ -35,9 +35,39 @@ pub type Oven {
   // Time that has passed, but doesn't yet add up to a step.
   leftover_milliseconds: Int where 0 <= it < step_milliseconds = 0,
 }
+  // Pizzas never overlap each other, a fire or a wall.
+  claim every i in 0..@pizzas.size {
+    every j in 0..@pizzas.size { i == j or are_apart(@pizzas[i].place, @pizzas[j].place) }
+  }
+  claim every pizza in @pizzas { is_clear(pizza.place, @layout) }
+  claim every pizza in @pizzas { pizza.place.diameter == pizza.recipe.diameter }
+  claim every method { identical(@layout, old @layout) }
+
+  // An id names one pizza, and is never used again.
+  claim every i in 0..@pizzas.size {
+    every j in 0..i { @pizzas[j].id < @pizzas[i].id }
+  }
+  claim every pizza in @pizzas { pizza.id < @next_id }
+  claim every method { @next_id >= old @next_id }
+
+// The disc is on the floor, and in no fire.
+spec fn is_clear(place: Disc, layout: Layout) -> Bool {
+  is_within(place, layout.floor) and every fire in layout.fires { are_apart(fire.place, place) }
+}
+
+// A pizza could go there, if the one that's `moving` were lifted.
+spec fn Oven.has_room(self, center: Point, diameter: Length, moving: PizzaId?) -> Bool {
+  place = Disc.at(center, diameter) else return false
+  is_clear(place, @layout)
+    and every pizza in @pizzas { pizza.id == moving or are_apart(pizza.place, place) }
+}
 
 // Returns an empty oven that's fully heated, with its door closed.
 export fn Oven.new(layout: Layout) -> Oven fails BadLayout {
+  claim if succeeds {
+    identical(result.layout, layout) and result.pizzas.is_empty()
+  }
+
   if layout.problem() is some(problem) { fail problem }
   chamber = Chamber.new(layout)
   Oven { layout, stone: Stone.new(layout, chamber), chamber }
@@ -49,6 +79,17 @@ export fn Oven.close_door(edit self) { @chamber.is_door_open = false }
 
 // Puts a raw pizza on the stone, at an angle of 0.
 export fn Oven.load(edit self, recipe: Recipe, center: Point) -> PizzaId fails Refusal {
+  claim succeeds == old (@chamber.is_door_open and @has_room(center, recipe.diameter, none))
+  claim if fails { identical(self, old self) }
+
+  claim if succeeds {
+    @pizzas.last() is some(pizza)
+      and pizza.id == result
+      and pizza.place.center() == center
+      and identical(pizza.recipe, recipe)
+      and identical(@pizzas[..@pizzas.size - 1], old @pizzas)
+  }
+
   if not @chamber.is_door_open { fail :door_closed }
   place = @free_place(center, recipe.diameter)
 
@@ -128,6 +169,9 @@ fn Oven.reach(self, id: PizzaId) -> Size fails Refusal {
 // isn't in its own way.
 fn Oven.free_place(self, center: Point, diameter: Length, moving: PizzaId? = none) -> Disc
     fails Refusal {
+  claim succeeds == @has_room(center, diameter, moving)
+  claim if succeeds { result == Disc.at(center, diameter) }
+
   place = Disc.at(center, diameter) else fail :off_floor
   if not @layout.floor.holds(place) { fail :off_floor }
   if @layout.fires.find_where(fire => fire.place.overlaps(place)) is some(index) {

@@ -22,6 +22,24 @@ pub data Square { left: Coordinate, front: Coordinate, right: Coordinate, back: 
 // y = 0.
 pub type Floor = rectangular(Rectangle) | round(Length)
 
+// The centers are at least as far apart as the two radii together.
+pub spec fn are_apart(a: Disc, b: Disc) -> Bool {
+  distance_squared = (a.x - b.x) * (a.x - b.x) + (a.y - b.y) * (a.y - b.y)
+  4 * distance_squared >= (a.diameter + b.diameter) * (a.diameter + b.diameter)
+}
+
+// No part of the disc is beyond a wall.
+pub spec fn is_within(disc: Disc, floor: Floor) -> Bool {
+  match floor {
+    :rectangular(sides) => 2 * min(disc.x, sides.width - disc.x) >= disc.diameter
+      and 2 * min(disc.y, sides.depth - disc.y) >= disc.diameter
+    :round(across) => {
+      (dx, dy, slack) = (2 * disc.x - across, 2 * disc.y - across, across - disc.diameter)
+      slack >= 0 and dx * dx + dy * dy <= slack * slack
+    }
+  }
+}
+
 // Returns none if the center is outside even the largest floor.
 pub fn Disc.at(center: Point, diameter: Length) -> Disc? {
   Disc { x: try Coordinate.of(center.x), y: try Coordinate.of(center.y), diameter }
@@ -31,6 +49,8 @@ pub fn Disc.center(self) -> Point { Point { x: @x, y: @y } }
 
 // Discs that only touch don't overlap.
 pub fn Disc.overlaps(self, other: Disc) -> Bool {
+  claim result == not are_apart(self, other)
+
   is_shorter(@x - other.x, @y - other.y, @diameter + other.diameter)
 }
 
@@ -57,7 +77,11 @@ pub fn Floor.bounds(self) -> Rectangle {
 }
 
 // Returns whether the whole disc is on the floor. It may touch a wall.
-pub fn Floor.holds(self, disc: Disc) -> Bool { @holds_circle(disc.x, disc.y, disc.diameter) }
+pub fn Floor.holds(self, disc: Disc) -> Bool {
+  claim result == is_within(disc, self)
+
+  @holds_circle(disc.x, disc.y, disc.diameter)
+}
 
 pub fn Floor.has(self, point: Point) -> Bool {
   0 <= point.x <= max_length and 0 <= point.y <= max_length and @holds_circle(point.x, point.y, 0)
