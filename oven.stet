@@ -50,6 +50,15 @@ pub type Oven {
   claim every pizza in @pizzas { pizza.id < @next_id }
   claim every method { @next_id >= old @next_id }
 
+  // Browning never reverses.
+  claim every method {
+    every before in old @pizzas {
+      every after in @pizzas {
+        if after.id == before.id { after.is_no_paler_than(before) }
+      }
+    }
+  }
+
 // The disc is on the floor, and in no fire.
 spec fn is_clear(place: Disc, layout: Layout) -> Bool {
   is_within(place, layout.floor) and every fire in layout.fires { are_apart(fire.place, place) }
@@ -60,6 +69,19 @@ spec fn Oven.has_room(self, center: Point, diameter: Length, moving: PizzaId?) -
   place = Disc.at(center, diameter) else return false
   is_clear(place, @layout)
     and every pizza in @pizzas { pizza.id == moving or are_apart(pizza.place, place) }
+}
+
+// The pizza with this id has its whole history, and the other pizzas and the stone are untouched.
+spec fn Oven.has_only_handled(self, id: PizzaId, earlier: Oven) -> Bool {
+  identical(self, Oven { ..earlier, pizzas: @pizzas })
+    and @pizzas.size == earlier.pizzas.size
+    and every i, before in earlier.pizzas {
+      if before.id == id {
+        @pizzas[i].has_history_of(before)
+      } else {
+        identical(@pizzas[i], before)
+      }
+    }
 }
 
 // Returns an empty oven that's fully heated, with its door closed.
@@ -101,12 +123,37 @@ export fn Oven.load(edit self, recipe: Recipe, center: Point) -> PizzaId fails R
 
 // Turns a pizza where it lies. Positive degrees go from the x axis toward the y axis.
 export fn Oven.turn(edit self, id: PizzaId, degrees: Int) fails Refusal {
+  claim succeeds == old (@chamber.is_door_open and @pizzas.any(pizza => pizza.id == id))
+  claim if fails { identical(self, old self) }
+  claim @has_only_handled(id, old self)
+
+  claim every i, before in old @pizzas {
+    if succeeds and before.id == id {
+      @pizzas[i].angle == (before.angle + degrees).floor_mod(360)
+        and @pizzas[i].place == before.place
+    }
+  }
+
   index = @reach(id)
   @pizzas[index].turn(degrees, @stone)
 }
 
 // Lifts a pizza to another place, without turning it. Nothing is checked along the way there.
 export fn Oven.move(edit self, id: PizzaId, center: Point) fails Refusal {
+  claim succeeds
+    == old (@chamber.is_door_open and any pizza in @pizzas {
+      pizza.id == id and @has_room(center, pizza.place.diameter, id)
+    })
+
+  claim if fails { identical(self, old self) }
+  claim @has_only_handled(id, old self)
+
+  claim every i, before in old @pizzas {
+    if succeeds and before.id == id {
+      @pizzas[i].place.center() == center and @pizzas[i].angle == before.angle
+    }
+  }
+
   index = @reach(id)
   place = @free_place(center, @pizzas[index].place.diameter, moving: id)
   @pizzas[index].move(place, @stone)
@@ -114,6 +161,9 @@ export fn Oven.move(edit self, id: PizzaId, center: Point) fails Refusal {
 
 // Takes a pizza out for good, and returns how it turned out.
 export fn Oven.take_out(edit self, id: PizzaId) -> PizzaReport fails Refusal {
+  claim succeeds == old (@chamber.is_door_open and @pizzas.any(pizza => pizza.id == id))
+  claim if fails { identical(self, old self) }
+
   @pizzas.remove(@reach(id)).report()
 }
 

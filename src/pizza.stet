@@ -42,6 +42,20 @@ pub type Pizza {
   footprints: List<Footprint>,
 }
 
+// It's made to the same recipe as `earlier`, and no face of any wedge is paler.
+pub spec fn Pizza.is_no_paler_than(self, earlier: Pizza) -> Bool {
+  identical(@recipe, earlier.recipe)
+    and @wedges.size == earlier.wedges.size
+    and every i in 0..@wedges.size {
+      @wedges[i].base >= earlier.wedges[i].base and @wedges[i].top >= earlier.wedges[i].top
+    }
+}
+
+// It's the same pizza as `earlier`, with the same heat, water and browning in each wedge.
+pub spec fn Pizza.has_history_of(self, earlier: Pizza) -> Bool {
+  @id == earlier.id and identical(@recipe, earlier.recipe) and identical(@wedges, earlier.wedges)
+}
+
 pub fn Pizza.new(id: PizzaId, recipe: Recipe, place: Disc, stone: Stone) -> Pizza {
   wedges = recipe.toppings.map(topping => Wedge.new(recipe, topping, wedge_area(recipe)))
   Pizza { id, recipe, place, wedges, footprints: stone.footprints(place, 0, wedges.size) }
@@ -60,6 +74,9 @@ pub fn Pizza.move(edit self, place: Disc, stone: Stone) {
 
 // Bakes for one step.
 pub fn Pizza.bake(edit self, edit stone: Stone, edit chamber: Chamber) {
+  claim @is_no_paler_than(old self)
+  claim @id == old @id and @place == old @place and @angle == old @angle
+
   for index, footprint in @footprints {
     edit wedge = @wedges[index]
     patch = stone.patch(footprint)

@@ -63,6 +63,8 @@ pub fn Wedge.new(recipe: Recipe, topping: Topping, area: F64) -> Wedge {
 }
 
 pub fn Wedge.bake(edit self, below: Heat, above: Heat) {
+  claim @base >= old @base and @top >= old @top
+
   downward = crust_to_topping * (@topping.temperature - @crust.temperature) * step_seconds
   @crust.absorb(below.joules + downward)
   @topping.absorb(above.joules - downward)
@@ -91,6 +93,8 @@ fn Layer.face_temperature(self, heat: Heat, lead: F64) -> F64 {
 
 // Returns a face's browning after one more step. Nothing is darker than charcoal.
 fn brown(browning: Browning, temperature: F64) -> Browning {
+  claim result >= browning
+
   if temperature > browning_onset {
     pace = (temperature - browning_onset) / browning_scale
     min(browning + pace * pace * step_seconds, 100.0)
