@@ -164,11 +164,25 @@ export fn Oven.take_out(edit self, id: PizzaId) -> PizzaReport fails Refusal {
   claim succeeds == old (@chamber.is_door_open and @pizzas.any(pizza => pizza.id == id))
   claim if fails { identical(self, old self) }
 
+  claim every i, pizza in old @pizzas {
+    if succeeds and pizza.id == id {
+      pizza.is_described_by(result)
+        and identical(@pizzas, (old @pizzas)[..i] + (old @pizzas)[i + 1..])
+    }
+  }
+
   @pizzas.remove(@reach(id)).report()
 }
 
 // Lets time pass. It makes no difference how the time is divided among calls.
 export fn Oven.advance(edit self, milliseconds: Milliseconds) {
+  claim @pizzas.size == old @pizzas.size
+  claim every i, before in old @pizzas {
+    @pizzas[i].id == before.id
+      and @pizzas[i].place == before.place
+      and @pizzas[i].angle == before.angle
+  }
+
   odd_time = @leftover_milliseconds + milliseconds % step_milliseconds
   steps = milliseconds / step_milliseconds + odd_time / step_milliseconds
   @leftover_milliseconds = odd_time % step_milliseconds
@@ -181,10 +195,22 @@ export fn Oven.advance(edit self, milliseconds: Milliseconds) {
 }
 
 // Returns how a pizza is doing, or none if it isn't in the oven.
-export fn Oven.pizza(self, id: PizzaId) -> PizzaReport? { @pizzas[try @find(id)].report() }
+export fn Oven.pizza(self, id: PizzaId) -> PizzaReport? {
+  claim (result is not none) == @pizzas.any(pizza => pizza.id == id)
+  claim every pizza in @pizzas {
+    if pizza.id == id { result is some(report) and pizza.is_described_by(report) }
+  }
+
+  @pizzas[try @find(id)].report()
+}
 
 // Returns how every pizza is doing, in the order that they were loaded.
-export fn Oven.all_pizzas(self) -> List<PizzaReport> { @pizzas.map(pizza => pizza.report()) }
+export fn Oven.all_pizzas(self) -> List<PizzaReport> {
+  claim result.size == @pizzas.size
+  claim every i, pizza in @pizzas { pizza.is_described_by(result[i]) }
+
+  @pizzas.map(pizza => pizza.report())
+}
 
 // Returns the center of the free place whose stone is closest all over to the recipe's ideal
 // temperature, or none if the pizza fits nowhere. Ties go to the place that's farthest from the

@@ -41,6 +41,8 @@ pub type Pizza {
   // What each wedge rests on.
   footprints: List<Footprint>,
 }
+  // No wedge is ever lost, so none can be left out when the pizza is judged.
+  claim @wedges.size == @recipe.toppings.size
 
 // It's made to the same recipe as `earlier`, and no face of any wedge is paler.
 pub spec fn Pizza.is_no_paler_than(self, earlier: Pizza) -> Bool {
@@ -56,7 +58,26 @@ pub spec fn Pizza.has_history_of(self, earlier: Pizza) -> Bool {
   @id == earlier.id and identical(@recipe, earlier.recipe) and identical(@wedges, earlier.wedges)
 }
 
+pub spec fn Pizza.is_described_by(self, report: PizzaReport) -> Bool {
+  report.id == @id
+    and report.place == @place
+    and report.angle == @angle
+    and report.wedges.size == @wedges.size
+    and every i, wedge in @wedges {
+      identical(report.wedges[i].base, wedge.base) and identical(report.wedges[i].top, wedge.top)
+    }
+    and (report.doneness is :ready) == every wedge in @wedges {
+      @recipe.base.least <= wedge.base <= @recipe.base.most
+        and @recipe.top.least <= wedge.top <= @recipe.top.most
+    }
+    and (report.doneness is :burnt) == any wedge in @wedges {
+      wedge.base > @recipe.base.most or wedge.top > @recipe.top.most
+    }
+}
+
 pub fn Pizza.new(id: PizzaId, recipe: Recipe, place: Disc, stone: Stone) -> Pizza {
+  claim every wedge in result.wedges { wedge.base == 0.0 and wedge.top == 0.0 }
+
   wedges = recipe.toppings.map(topping => Wedge.new(recipe, topping, wedge_area(recipe)))
   Pizza { id, recipe, place, wedges, footprints: stone.footprints(place, 0, wedges.size) }
 }
@@ -95,6 +116,8 @@ pub fn Pizza.bake(edit self, edit stone: Stone, edit chamber: Chamber) {
 }
 
 pub fn Pizza.report(self) -> PizzaReport {
+  claim @is_described_by(result)
+
   wedges = @wedges.map(wedge => report_wedge(wedge, @recipe))
   var doneness = Doneness.ready
   for wedge in wedges {
