@@ -42,6 +42,7 @@ pub type Oven {
   claim every pizza in @pizzas { is_clear(pizza.place, @layout) }
   claim every pizza in @pizzas { pizza.place.diameter == pizza.recipe.diameter }
   claim every method { identical(@layout, old @layout) }
+  claim @stone.covers(@layout.floor)
 
   // An id names one pizza, and is never used again.
   claim every i in 0..@pizzas.size {
@@ -216,6 +217,11 @@ export fn Oven.all_pizzas(self) -> List<PizzaReport> {
 // temperature, or none if the pizza fits nowhere. Ties go to the place that's farthest from the
 // floor's middle, which leaves room for more.
 export fn Oven.best_place(self, recipe: Recipe) -> Point? {
+  claim if result is some(center) { @has_room(center, recipe.diameter, none) }
+  claim every center: Point {
+    if @has_room(center, recipe.diameter, none) { result is not none }
+  }
+
   obstacles = @layout.fires.map(fire => fire.place) + @pizzas.map(pizza => pizza.place)
   space = Space { floor: @layout.floor, obstacles }
   space.best_place(recipe.diameter, recipe.ideal_floor, @stone)?.center()

@@ -24,8 +24,7 @@ pub type Floor = rectangular(Rectangle) | round(Length)
 
 // The centers are at least as far apart as the two radii together.
 pub spec fn are_apart(a: Disc, b: Disc) -> Bool {
-  distance_squared = (a.x - b.x) * (a.x - b.x) + (a.y - b.y) * (a.y - b.y)
-  4 * distance_squared >= (a.diameter + b.diameter) * (a.diameter + b.diameter)
+  4 * squared_length(a.x - b.x, a.y - b.y) >= (a.diameter + b.diameter) * (a.diameter + b.diameter)
 }
 
 // No part of the disc is beyond a wall.
@@ -35,9 +34,13 @@ pub spec fn is_within(disc: Disc, floor: Floor) -> Bool {
       and 2 * min(disc.y, sides.depth - disc.y) >= disc.diameter
     :round(across) => {
       (dx, dy, slack) = (2 * disc.x - across, 2 * disc.y - across, across - disc.diameter)
-      slack >= 0 and dx * dx + dy * dy <= slack * slack
+      slack >= 0 and squared_length(dx, dy) <= slack * slack
     }
   }
+}
+
+pub spec fn Square.has_center_of(self, disc: Disc) -> Bool {
+  @left <= disc.x <= @right and @front <= disc.y <= @back
 }
 
 // Returns none if the center is outside even the largest floor.
@@ -56,15 +59,43 @@ pub fn Disc.overlaps(self, other: Disc) -> Bool {
 
 // Returns whether this overlaps every disc of that diameter whose center is among `centers`.
 pub fn Disc.blocks_all(self, centers: Square, diameter: Length) -> Bool {
+  claim every disc: Disc {
+    if result and disc.diameter == diameter and centers.has_center_of(disc) {
+      not are_apart(self, disc)
+    }
+  }
+
   farthest_x = max(@x - centers.left, centers.right - @x)
   farthest_y = max(@y - centers.front, centers.back - @y)
+  prove every disc: Disc {
+    if centers.has_center_of(disc) {
+      squared_length(@x - disc.x, @y - disc.y) <= squared_length(farthest_x, farthest_y)
+    }
+  } by {
+    length_grows(@x - disc.x, @y - disc.y, farthest_x, farthest_y)
+  }
+
   is_shorter(farthest_x, farthest_y, @diameter + diameter)
 }
 
 // Returns whether this overlaps any disc of that diameter whose center is among `centers`.
 pub fn Disc.blocks_any(self, centers: Square, diameter: Length) -> Bool {
+  claim every disc: Disc {
+    if not result and disc.diameter == diameter and centers.has_center_of(disc) {
+      are_apart(self, disc)
+    }
+  }
+
   nearest_x = max(max(centers.left - @x, @x - centers.right), 0)
   nearest_y = max(max(centers.front - @y, @y - centers.back), 0)
+  prove every disc: Disc {
+    if centers.has_center_of(disc) {
+      squared_length(nearest_x, nearest_y) <= squared_length(@x - disc.x, @y - disc.y)
+    }
+  } by {
+    length_grows(nearest_x, nearest_y, @x - disc.x, @y - disc.y)
+  }
+
   is_shorter(nearest_x, nearest_y, @diameter + diameter)
 }
 
@@ -103,3 +134,22 @@ fn is_shorter(dx: Int, dy: Int, diameter: Int) -> Bool {
 }
 
 fn square(n: Int) -> Int { n * n }
+
+spec fn squared_length(dx: Int, dy: Int) -> Int { dx * dx + dy * dy }
+
+proof fn length_grows(dx: Int, dy: Int, longer_x: Int, longer_y: Int) {
+  claim if dx.abs() <= longer_x.abs() and dy.abs() <= longer_y.abs() {
+    squared_length(dx, dy) <= squared_length(longer_x, longer_y)
+  }
+}
+
+pub proof fn center_is_in_bounds(disc: Disc, floor: Floor) {
+  claim if is_within(disc, floor) {
+    disc.x < floor.bounds().width and disc.y < floor.bounds().depth
+  }
+
+  if floor is :round(across) {
+    length_grows(across, 0, 2 * disc.x - across, 2 * disc.y - across)
+    length_grows(0, across, 2 * disc.x - across, 2 * disc.y - across)
+  }
+}

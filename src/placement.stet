@@ -1,15 +1,26 @@
 // Finds the best free place for a pizza. The stone is compared tile by tile, but room is looked for
 // millimeter by millimeter, so that a pizza that only just fits is never turned away.
 
-import ./geometry { Disc, Floor, Length, Square }
+import ./geometry { Disc, Floor, Length, Square, are_apart, is_within }
 import ./stone { Stone, tile_size }
 
 // A floor, and all that stands on it.
 pub data Space { floor: Floor, obstacles: List<Disc> }
 
+pub spec fn Space.is_free(self, place: Disc) -> Bool {
+  is_within(place, @floor) and every obstacle in @obstacles { are_apart(obstacle, place) }
+}
+
 // Returns a free place in the tile whose stone is closest to the `ideal` temperature, or none if
 // there's no room.
 pub fn Space.best_place(self, diameter: Length, ideal: Int, stone: Stone) -> Disc? {
+  proved require stone.covers(@floor)
+
+  claim if result is some(place) { place.diameter == diameter and @is_free(place) }
+  claim every place: Disc {
+    if place.diameter == diameter and @is_free(place) { result is not none }
+  }
+
   costs = mismatches(stone.temperatures(), stone.columns, diameter, ideal)
   var tiles = List.filled_by(costs.size, tile => tile)
   tiles.sort_by(tile => {
@@ -17,7 +28,23 @@ pub fn Space.best_place(self, diameter: Length, ideal: Int, stone: Stone) -> Dis
     (costs[tile], tie_break(@floor, area.left + tile_size / 2, area.front + tile_size / 2))
   })
 
-  for tile in tiles {
+  prove every tile in 0..stone.rows * stone.columns { tiles.has(tile) }
+  prove every disc: Disc {
+    if is_within(disc, @floor) {
+      tiles.has(stone.tile_under(disc))
+        and stone.area_of(stone.tile_under(disc)).has_center_of(disc)
+    }
+  } by {
+    stone.has_tile_under(disc, @floor)
+  }
+
+  for done, tile in tiles {
+    invariant every disc: Disc {
+      if disc.diameter == diameter and @is_free(disc) {
+        not tiles[..done].has(stone.tile_under(disc))
+      }
+    }
+
     if @free_place_among(stone.area_of(tile), diameter) is some(place) { return place }
   }
 
@@ -32,14 +59,35 @@ fn tie_break(floor: Floor, x: Int, y: Int) -> (Int, Int, Int) {
   (-(dx * dx + dy * dy), -y, x)
 }
 
+spec fn Space.is_candidate(self, place: Disc, centers: Square, diameter: Length) -> Bool {
+  place.diameter == diameter and centers.has_center_of(place) and @is_free(place)
+}
+
 fn Space.free_place_among(self, centers: Square, diameter: Length) -> Disc? {
+  claim if result is some(place) { place.diameter == diameter and @is_free(place) }
+  claim every place: Disc {
+    if @is_candidate(place, centers, diameter) { result is not none }
+  }
+
   // Most tiles are either deep inside an obstacle's reach or far from it, so settle those first.
   if @obstacles.any(obstacle => obstacle.blocks_all(centers, diameter)) { return none }
   nearby = @obstacles.filter(obstacle => obstacle.blocks_any(centers, diameter))
 
   var free = List<Disc>()
   for y in centers.front..centers.back + 1 {
+    invariant every disc in free { disc.diameter == diameter and @is_free(disc) }
+    invariant every disc: Disc {
+      if @is_candidate(disc, centers, diameter) and disc.y < y { not free.is_empty() }
+    }
+
     for x in centers.left..centers.right + 1 {
+      invariant every disc in free { disc.diameter == diameter and @is_free(disc) }
+      invariant every disc: Disc {
+        if @is_candidate(disc, centers, diameter) and (disc.y < y or disc.y == y and disc.x < x) {
+          not free.is_empty()
+        }
+      }
+
       place = Disc { x, y, diameter }
       if @floor.holds(place) and not nearby.any(obstacle => obstacle.overlaps(place)) {
         free.push(place)

@@ -6,7 +6,7 @@
 
 import math { tau }
 import ./chamber { Chamber, step_seconds }
-import ./geometry { Disc, Point, Square }
+import ./geometry { Disc, Floor, Point, Square, center_is_in_bounds, is_within }
 import ./layout { Exposure, Layout }
 
 // In millimeters.
@@ -50,9 +50,17 @@ pub type Stone {
   tiles: List<Tile>,
   core_capacity: F64,  // J/K per m²
 }
+  claim @tiles.size == @rows * @columns
+  claim every method { @rows == old @rows and @columns == old @columns }
+
+pub spec fn Stone.covers(self, floor: Floor) -> Bool {
+  @columns * tile_size >= floor.bounds().width and @rows * tile_size >= floor.bounds().depth
+}
 
 // Returns a stone that has soaked in the chamber's heat.
 pub fn Stone.new(layout: Layout, chamber: Chamber) -> Stone {
+  claim result.covers(layout.floor)
+
   bounds = layout.floor.bounds()
   columns = bounds.width.ceil_div(tile_size)
   rows = bounds.depth.ceil_div(tile_size)
@@ -85,6 +93,28 @@ pub fn Stone.temperatures(self) -> List<F64> { @tiles.map(tile => tile.surface) 
 pub fn Stone.area_of(self, tile: Size) -> Square {
   (left, front) = (tile % @columns * tile_size, tile / @columns * tile_size)
   Square { left, front, right: left + tile_size - 1, back: front + tile_size - 1 }
+}
+
+pub spec fn Stone.tile_under(self, disc: Disc) -> Int {
+  disc.y / tile_size * @columns + disc.x / tile_size
+}
+
+// The tiles leave no gaps, so trying each of them tries every place on the floor.
+pub proof fn Stone.has_tile_under(self, disc: Disc, floor: Floor) {
+  claim if @covers(floor) and is_within(disc, floor) {
+    0 <= @tile_under(disc) < @rows * @columns and @area_of(@tile_under(disc)).has_center_of(disc)
+  }
+
+  center_is_in_bounds(disc, floor)
+  row_by_row(disc.y / tile_size, disc.x / tile_size, @rows, @columns)
+}
+
+proof fn row_by_row(row: Int, column: Int, rows: Int, columns: Int) {
+  spec index = row * columns + column
+
+  claim if 0 <= row < rows and 0 <= column < columns {
+    0 <= index < rows * columns and index / columns == row and index % columns == column
+  }
 }
 
 // Divides a disc on the floor into `count` equal wedges. The first begins at `degrees`, which are
