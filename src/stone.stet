@@ -27,7 +27,7 @@ const spread_per_step = conductivity / capacity_per_volume * step_seconds / tile
 const samples_per_side = 4
 const sample_share = 1.0 / F64(samples_per_side * samples_per_side)
 
-type Tile {
+internal type Tile {
   surface: F64,
   core: F64,
   exposure: Exposure,

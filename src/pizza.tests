@@ -1,0 +1,71 @@
+import ./geometry { Rectangle }
+import ./layout { Fire, Layout }
+import ./recipe { Topping }
+import ./samples { deck, dome, is_near, margherita }
+
+// An oven with one pizza in it.
+data Bake { chamber: Chamber, stone: Stone, pizza: Pizza }
+
+fn Bake.new(layout: Layout, recipe: Recipe, place: Disc) -> Bake {
+  chamber = Chamber.new(layout)
+  stone = Stone.new(layout, chamber)
+  Bake { pizza: Pizza.new(1, recipe, place, stone), chamber, stone }
+}
+
+fn Bake.step(edit self) {
+  @pizza.bake(edit @stone, edit @chamber)
+  @stone.finish_step(edit @chamber)
+  @chamber.finish_step()
+}
+
+// The joules in everything, counted from the boiling point. Water is counted as owing the heat that
+// will boil it, so that steam carries none away.
+fn Bake.joules(self) -> F64 {
+  var total = @chamber.capacity * (@chamber.temperature - 100.0)
+  for tile in @stone.tiles {
+    total += 0.0004 * (9000.0 * (tile.surface - 100.0) + @stone.core_capacity * (tile.core - 100.0))
+  }
+
+  for index, wedge in @pizza.wedges {
+    for layer in [wedge.crust, wedge.topping] {
+      sensible = (1700.0 * layer.solids + 4186.0 * layer.water) * (layer.temperature - 100.0)
+      total += (sensible - 2.26e6 * layer.water) * @stone.patch(@pizza.footprints[index]).area
+    }
+  }
+
+  total
+}
+
+test "with the burner off and the door closed, no heat is made or lost" {
+  layout = Layout { ..each(deck(), dome()), spare_watts: 0 }
+  var bake = Bake.new(layout, margherita(), Disc { x: 403, y: 451, diameter: 300 })
+  before = bake.joules()
+  for _ in 0..2000 { bake.step() }
+
+  expect bake.pizza.wedges.all(wedge => wedge.top > 10.0)
+  expect is_near(bake.joules(), before, 0.01)
+}
+
+test "the thinnest bare pizza heats up steadily beside the hottest fire" {
+  fire = Fire { place: Disc { x: 150, y: 50, diameter: 100 }, extra_heat: 100, reach: 5000 }
+  layout = Layout {
+    floor: :rectangular(Rectangle { width: 200, depth: 100 }),
+    stone_thickness: 10,
+    door_width: 100,
+    fires: [fire],
+    thermostat: 600,
+    spare_watts: Int.max_value(),
+    room_temperature: 0,
+  }
+
+  toppings = [Topping { grams: 0, moisture: 0 }]
+  recipe = Recipe { ..margherita(), diameter: 100, thickness: 1, toppings }
+  var bake = Bake.new(layout, recipe, Disc { x: 50, y: 50, diameter: 100 })
+  for _ in 0..3000 {
+    earlier = bake.pizza.wedges[0].topping.temperature
+    bake.step()
+    expect earlier - 0.01 < bake.pizza.wedges[0].topping.temperature <= 1200.0
+  }
+
+  expect bake.pizza.wedges[0].top == 100.0 and bake.pizza.wedges[0].base == 100.0
+}

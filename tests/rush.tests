@@ -1,0 +1,106 @@
+// Plays generated rushes, in any oven and with any recipes that the types allow, and checks what
+// must hold of the heat.
+
+import ../oven { Oven }
+import ../src/geometry { Disc, Rectangle }
+import ../src/layout { Fire, Layout, Percent, RoomTemperature, StoneThickness, Thermostat, Watts }
+import ../src/recipe { Recipe }
+import ../src/samples { at }
+
+// Floors are small here so that many rushes can be tried. hosts/c/test_oven.c runs the largest.
+type Side = Int where 200 <= it <= 400
+type Diameter = Int where 100 <= it <= 200
+type Id = Int where 1 <= it <= 3
+type Seconds = Int where 0 <= it <= 20
+
+data Build {
+  is_round: Bool,
+  width: Side,
+  depth: Side,
+  stone_thickness: StoneThickness,
+  extra_heat: Percent,
+  thermostat: Thermostat,
+  spare_watts: Watts,
+  room_temperature: RoomTemperature,
+}
+
+type Action =
+  | load(Recipe, Diameter)
+  | turn(Id, Int)
+  | move(Id, u8, u8)
+  | take_out(Id)
+  | wait(Seconds, Bool)
+
+// The door is as wide as it can be, and the fire is set into the back wall.
+fn Build.oven(self) -> Oven {
+  depth = if @is_round { @width } else { @depth }
+  place = Disc { x: @width / 2, y: depth - 1, diameter: 100 }
+  var oven = Oven.new(Layout {
+    floor: if @is_round {
+      :round(@width)
+    } else {
+      :rectangular(Rectangle { width: @width, depth })
+    },
+    stone_thickness: @stone_thickness,
+    door_width: @width,
+    fires: [Fire { place, extra_heat: @extra_heat, reach: 400 }],
+    thermostat: @thermostat,
+    spare_watts: @spare_watts,
+    room_temperature: @room_temperature,
+  })
+
+  oven.open_door()
+  oven
+}
+
+// Time passes in frames of the given length. A refused action is part of any rush.
+fn act(edit oven: Oven, action: Action, frame: Size) {
+  match action {
+    :load(base, diameter) => {
+      recipe = Recipe { ..base, diameter }
+      if oven.best_place(recipe) is some(center) { expect oven.load(recipe, center) succeeds }
+    }
+    :turn(id, degrees) => oven.turn(id, degrees) catch _ {}
+    :move(id, x, y) => oven.move(id, at(50 + Int(x), 50 + Int(y))) catch _ {}
+    :take_out(id) => { _ = oven.take_out(id) } catch _ {}
+    :wait(seconds, is_closed) => {
+      if is_closed { oven.close_door() }
+      for _ in 0..seconds * 1000 / frame { oven.advance(frame) }
+      oven.advance(seconds * 1000 % frame)
+      oven.open_door()
+    }
+  }
+}
+
+test "the frame rate makes no difference" (build: Build, actions: List<Action>, frame: u8) {
+  var smooth = build.oven(), jerky = build.oven()
+  for action in actions {
+    act(edit smooth, action, frame: Int(frame) + 1)
+    act(edit jerky, action, frame: 60_000)
+  }
+
+  expect smooth.all_pizzas() == jerky.all_pizzas() and smooth.floor_map() == jerky.floor_map()
+  expect smooth.air_temperature() == jerky.air_temperature()
+}
+
+test "nothing gets colder than ice or hotter than the fire, and no topping gets wetter" (
+  build: Build,
+  actions: List<Action>,
+) {
+  var oven = build.oven()
+  hottest =
+    F64(build.thermostat + (build.thermostat - build.room_temperature) * build.extra_heat / 100 + 1)
+  for action in actions {
+    earlier = oven.all_pizzas()
+    act(edit oven, action, frame: 60_000)
+    expect 0.0 <= oven.air_temperature() <= F64(build.thermostat)
+    expect oven.floor_map().temperatures.all(temperature => 0.0 <= temperature <= hottest)
+
+    for before in earlier {
+      after = oven.pizza(before.id) else continue
+      for index, wedge in after.wedges {
+        expect 0.0 <= wedge.topping_water <= before.wedges[index].topping_water
+      }
+    }
+  }
+}
