@@ -1,7 +1,8 @@
 // Shapes on the oven's floor. They're in whole millimeters, so that whether two overlap is exact.
 
-// The longest side of a floor. The stone's memory and time grow with the floor's area.
-pub const max_length = 5000
+// The longest side of a floor, in millimeters. The stone's memory and time grow with the floor's
+// area.
+export const max_length = 5000
 
 pub type Coordinate = Int where 0 <= it <= max_length
 pub type Length = Int where 100 <= it <= max_length

@@ -17,7 +17,7 @@ pub data Topping {
 }
 
 // With more than this, a wedge of the smallest pizza could miss the points where the stone is felt.
-const max_wedges = 32
+export const max_wedges = 32
 
 pub data Recipe {
   // In millimeters.

@@ -1,4 +1,5 @@
 // Calls the built library as a game would.
+#include <math.h>
 #include <stdio.h>
 #include <stdlib.h>
 #include "oven.h"
@@ -18,6 +19,18 @@ static const oven_Layout deck = {
   .thermostat = 300,
   .spare_watts = 3000,
   .room_temperature = 20,
+};
+
+static oven_Topping cheese[4] = {{40, 65}, {40, 65}, {40, 65}, {40, 65}};
+
+static const oven_Recipe margherita = {
+  .diameter = 300,
+  .thickness = 3,
+  .toppings = {.data = cheese, .size = 4},
+  .start_temperature = 20,
+  .ideal_floor = 300,
+  .base = {.least = 40, .most = 70},
+  .top = {.least = 35, .most = 65},
 };
 
 static oven_Oven build(const oven_Layout *layout) {
@@ -47,7 +60,98 @@ static void test_open_door(void) {
   oven_drop_Oven(&oven);
 }
 
+// Opens the door, and loads a pizza at the best place.
+static int64_t load_at_best(oven_Oven *oven, const oven_Recipe *recipe) {
+  oven_PointOrNone best = oven_Oven_best_place(oven, recipe);
+  EXPECT(best.is_some);
+  oven_Oven_open_door(oven);
+  oven_IntOrRefusal loaded = oven_Oven_load(oven, recipe, &best.value);
+  EXPECT(loaded.kind == oven_IntOrRefusal_ok);
+  return loaded.ok;
+}
+
+static void test_one_bake(void) {
+  oven_Oven oven = build(&deck);
+  int64_t id = load_at_best(&oven, &margherita);
+  EXPECT(oven_Oven_move(&oven, id, &(oven_Point){320, 320}).kind == oven_NothingOrRefusal_ok);
+  EXPECT(oven_Oven_turn(&oven, id, -90).kind == oven_NothingOrRefusal_ok);
+
+  oven_IntOrRefusal second = oven_Oven_load(&oven, &margherita, &(oven_Point){150, 150});
+  EXPECT(second.kind == oven_IntOrRefusal_failed);
+  EXPECT(second.failed.kind == oven_Refusal_hits_pizza && second.failed.hits_pizza == id);
+  EXPECT(!oven_Oven_best_place(&oven, &margherita).is_some);
+
+  oven_Oven_close_door(&oven);
+  for (int frame = 0; frame < 25000; frame++) oven_Oven_advance(&oven, 16);
+
+  oven_Oven_open_door(&oven);
+  oven_PizzaReportOrRefusal served = oven_Oven_take_out(&oven, id);
+  EXPECT(served.kind == oven_PizzaReportOrRefusal_ok && served.ok.doneness == oven_Doneness_ready);
+  EXPECT(served.ok.angle == 270 && served.ok.wedges.size == 4);
+  EXPECT(oven_Oven_floor_temperature(&oven, &(oven_Point){320, 320}).value < 250);
+  EXPECT(!oven_Oven_pizza(&oven, id).is_some);
+  oven_drop_PizzaReport(&served.ok);
+  oven_drop_Oven(&oven);
+}
+
+static void test_values_out_of_range(void) {
+  oven_Oven oven = build(&deck);
+  oven_Oven_open_door(&oven);
+
+  oven_Point middle = {320, 320};
+  oven_Recipe bad[] = {margherita, margherita, margherita, margherita};
+  bad[0].diameter = 0;
+  bad[1].toppings.size = 0;
+  bad[2].base.least = 71;
+  bad[3].top.most = NAN;
+  for (size_t i = 0; i < sizeof bad / sizeof *bad; i++) {
+    EXPECT(oven_TRY(NULL, oven_Oven_best_place(&oven, &bad[i])) == oven_PANICKED);
+    EXPECT(oven_TRY(NULL, oven_Oven_load(&oven, &bad[i], &middle)) == oven_PANICKED);
+  }
+
+  EXPECT(oven_TRY(NULL, oven_Oven_advance(&oven, -1)) == oven_PANICKED);
+  EXPECT(load_at_best(&oven, &margherita) == 1);
+  oven_drop_Oven(&oven);
+}
+
+static void test_largest_oven(void) {
+  oven_Layout layout = deck;
+  layout.floor.rectangular = (oven_Rectangle){oven_max_length, oven_max_length};
+  oven_Oven oven = build(&layout);
+
+  oven_Topping toppings[oven_max_wedges];
+  for (int i = 0; i < oven_max_wedges; i++) toppings[i] = (oven_Topping){1, 65};
+  oven_Recipe recipe = margherita;
+  recipe.toppings = (oven_ToppingList){.data = toppings, .size = oven_max_wedges};
+
+  // The largest pizza, and then as many as possible of the smallest.
+  recipe.diameter = oven_max_length;
+  int64_t id = load_at_best(&oven, &recipe);
+  oven_Oven_advance(&oven, 10000);
+  oven_PizzaReportOrRefusal served = oven_Oven_take_out(&oven, id);
+  EXPECT(served.kind == oven_PizzaReportOrRefusal_ok && served.ok.place.x == 2500);
+  oven_drop_PizzaReport(&served.ok);
+
+  recipe.diameter = 100;
+  for (int i = 0; i < 50 * 50 - 1; i++) {
+    oven_Point center = {50 + i % 50 * 100, 50 + i / 50 * 100};
+    EXPECT(oven_Oven_load(&oven, &recipe, &center).kind == oven_IntOrRefusal_ok);
+  }
+
+  load_at_best(&oven, &recipe);
+  EXPECT(!oven_Oven_best_place(&oven, &recipe).is_some);
+  oven_Oven_advance(&oven, 10000);
+
+  oven_PizzaReportList all = oven_Oven_all_pizzas(&oven);
+  EXPECT(all.size == 2500 && all.data[2499].place.x == 4950 && all.data[2499].place.y == 4950);
+  oven_drop_PizzaReportList(&all);
+  oven_drop_Oven(&oven);
+}
+
 int main(void) {
   test_bad_layout();
   test_open_door();
+  test_one_bake();
+  test_values_out_of_range();
+  test_largest_oven();
 }
