@@ -12,3 +12,8 @@ compile() {
 
 compile test_oven
 dist/test_oven
+
+compile rush
+dist/rush > dist/rush.txt
+grep -qx 'The rookie served 0 of 6.' dist/rush.txt
+grep -qx 'The veteran served 6 of 6.' dist/rush.txt
