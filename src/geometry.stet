@@ -68,6 +68,8 @@ pub fn Disc.blocks_all(self, centers: Square, diameter: Length) -> Bool {
 
   farthest_x = max(@x - centers.left, centers.right - @x)
   farthest_y = max(@y - centers.front, centers.back - @y)
+
+  // No center is farther away than the farthest corner.
   prove every disc: Disc {
     if centers.has_center_of(disc) {
       squared_length(@x - disc.x, @y - disc.y) <= squared_length(farthest_x, farthest_y)
@@ -149,6 +151,7 @@ pub proof fn center_is_in_bounds(disc: Disc, floor: Floor) {
     disc.x < floor.bounds().width and disc.y < floor.bounds().depth
   }
 
+  // A center beyond the bounds, on either axis, would be at least a radius from the middle.
   if floor is :round(across) {
     length_grows(across, 0, 2 * disc.x - across, 2 * disc.y - across)
     length_grows(0, across, 2 * disc.x - across, 2 * disc.y - across)

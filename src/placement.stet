@@ -75,11 +75,6 @@ fn Space.free_place_among(self, centers: Square, diameter: Length) -> Disc? {
 
   var free = List<Disc>()
   for y in centers.front..centers.back + 1 {
-    invariant every disc in free { disc.diameter == diameter and @is_free(disc) }
-    invariant every disc: Disc {
-      if @is_candidate(disc, centers, diameter) and disc.y < y { not free.is_empty() }
-    }
-
     for x in centers.left..centers.right + 1 {
       invariant every disc in free { disc.diameter == diameter and @is_free(disc) }
       invariant every disc: Disc {

@@ -106,15 +106,6 @@ pub proof fn Stone.has_tile_under(self, disc: Disc, floor: Floor) {
   }
 
   center_is_in_bounds(disc, floor)
-  row_by_row(disc.y / tile_size, disc.x / tile_size, @rows, @columns)
-}
-
-proof fn row_by_row(row: Int, column: Int, rows: Int, columns: Int) {
-  spec index = row * columns + column
-
-  claim if 0 <= row < rows and 0 <= column < columns {
-    0 <= index < rows * columns and index / columns == row and index % columns == column
-  }
 }
 
 // Divides a disc on the floor into `count` equal wedges. The first begins at `degrees`, which are
