@@ -46,6 +46,11 @@ pub spec fn Square.has_center_of(self, disc: Disc) -> Bool {
 
 // Returns none if the center is outside even the largest floor.
 pub fn Disc.at(center: Point, diameter: Length) -> Disc? {
+  claim (result is not none) == (0 <= center.x <= max_length and 0 <= center.y <= max_length)
+  claim if result is some(disc) {
+    disc.x == center.x and disc.y == center.y and disc.diameter == diameter
+  }
+
   Disc { x: try Coordinate.of(center.x), y: try Coordinate.of(center.y), diameter }
 }
 
