@@ -19,3 +19,18 @@
 6. The heat that a pizza gets is taken from the oven, and the stone stays cold where it sat until it
    has had time to recover.
 7. The same actions at the same times bake the same pizzas, whatever the game's frame rate.
+
+## Other rules
+- Pizzas may touch each other, a fire or a wall.
+- Actions take no time, and nothing blocks the peel's way to a free place. The game decides how long
+  the door stays open.
+- A pizza that's taken out can't be put back.
+- A pizza with any burnt base or top is called burnt, even if other parts are still raw.
+- Baking advances in steps of 100 ms. Time that's left over is kept for the next call.
+- The stone is kept in 20 mm tiles. Places are compared by the tile that holds their center, to the
+  whole degree, and a tie goes to the place that's farthest from the floor's middle.
+- The best place goes by the stone as it is now. It doesn't plan for later pizzas.
+- Where two fires reach, only the stronger counts. A fire may be set into a wall, as long as its
+  center is on the floor.
+- The door is in the middle of the front, and no wider than the floor.
+- The dough is 40% water, and nothing goes in frozen.

@@ -1,2 +1,97 @@
 # Cold Spots in the Pizza Oven
-A library for C that bakes pizzas on a stone floor that remembers where the last ones sat.
+A library for C that bakes pizzas on a stone floor that remembers where the last ones sat. A game
+gives it the oven's layout, the recipes and the cook's actions. It draws heat from the stone, boils
+water out of the toppings and browns each wedge from above and below. It returns doneness, floor
+temperatures and the best free place for the next pizza.
+
+## Try it
+    stet release oven.stet --lib c -o out
+    cc -O2 -iquote out hosts/c/rush.c out/oven_rt.c out/liboven.a -pthread -o out/rush
+    out/rush
+
+In this demo two cooks work the same rush, and it draws the floor that each leaves behind. The rookie
+keeps using one spot, and each base comes out paler than the last.
+
+## Calling it
+This bakes one pizza, and builds in the same way as the demo.
+```c
+#include <stdio.h>
+#include "oven.h"
+
+int main(void) {
+  oven_Layout layout = {
+    .floor = {.kind = oven_Floor_rectangular, .rectangular = {.width = 900, .depth = 640}},
+    .stone_thickness = 30, .door_width = 400,
+    .thermostat = 300, .spare_watts = 3000, .room_temperature = 20,
+  };
+  oven_Topping wedges[] = {{.grams = 40, .moisture = 65}, {40, 65}, {40, 65}, {40, 65}};
+  oven_Recipe recipe = {
+    .diameter = 300, .thickness = 3, .toppings = {.data = wedges, .size = 4},
+    .start_temperature = 20, .ideal_floor = 300,
+    .base = {.least = 40, .most = 70}, .top = {.least = 35, .most = 65},
+  };
+
+  oven_OvenOrBadLayout built = oven_Oven_new(&layout);
+  if (built.kind != oven_OvenOrBadLayout_ok) return 1;
+  oven_Oven *oven = &built.ok;
+
+  oven_PointOrNone best = oven_Oven_best_place(oven, &recipe);
+  if (!best.is_some) return 1;
+  oven_Oven_open_door(oven);
+  oven_IntOrRefusal id = oven_Oven_load(oven, &recipe, &best.value);
+  if (id.kind != oven_IntOrRefusal_ok) return 1;
+  oven_Oven_close_door(oven);
+
+  oven_Oven_advance(oven, 400 * 1000);
+
+  oven_PizzaReportOrNone pizza = oven_Oven_pizza(oven, id.ok);
+  puts(pizza.value.doneness == oven_Doneness_ready ? "Ready!" : "Not ready.");
+  printf("The stone is down to %.0f C.\n", oven_Oven_floor_temperature(oven, &best.value).value);
+  oven_drop_PizzaReportOrNone(&pizza);
+  oven_drop_Oven(oven);
+}
+```
+
+| `oven_Oven_…` | What it does |
+|-|-|
+| `new` | Builds a heated oven with a rectangular or round floor, and any number of fires |
+| `open_door`, `close_door` | An open door drains the air, and chills the front of the floor |
+| `load`, `turn`, `move`, `take_out` | Handle a pizza through the open door, or say why they can't |
+| `advance` | Lets some milliseconds pass |
+| `pizza`, `all_pizzas` | Report place, angle and doneness, with each wedge's browning and water |
+| `floor_temperature`, `floor_map`, `air_temperature` | Report the heat |
+| `best_place` | Finds the free place whose stone is closest to the recipe's ideal temperature |
+
+Lengths are in millimeters, with x from the left wall and y from the door. Temperatures are in
+degrees Celsius. Browning runs from 0 (raw) through about 50 (golden) to 100 (charcoal). out/oven.h
+gives each field's meaning and range. Free the oven, reports and maps with their `oven_drop_…`
+functions, and don't use an oven on one thread while another changes it.
+
+Any position, turn or id is safe to pass. A layout, a recipe or a time that's out of its range aborts
+the program, unless the call is made inside `oven_TRY`. So check a recipe that you've read from a
+file with `oven_TRY(NULL, oven_Oven_best_place(oven, &recipe)) == oven_RETURNED`.
+
+A full oven that's a meter across takes about 0.5 ms for each second of baking, and 1 ms to find a
+place. The largest, at 5 m with 2,500 pizzas, takes about 25 ms, 300 ms and 20 MB.
+
+## How sure it is
+**Proved,** for every call that returns:
+- Pizzas never overlap each other, a fire or a wall.
+- With the door open, a pizza can be loaded at or moved to any free place, and any pizza in the oven
+  can be turned or taken out. A refused action changes nothing.
+- Browning never reverses.
+- Turning or moving a pizza gives it the angle or the place that was asked for, keeps each wedge's
+  heat, water and browning, and leaves the other pizzas and the stone alone.
+- A pizza is called ready exactly when every wedge is within the recipe's limits for both base and
+  top, and burnt exactly when a base or a top is over its limit.
+- The best place is free, and there is one whenever the pizza fits anywhere, to the millimeter.
+
+**Only tested:**
+- The heat: cold spots and their recovery, boiling, the pace of browning, the door, and that a closed
+  oven with no burner neither makes nor loses heat. The constants are plausible, and not measured.
+- That each wedge is heated by the stone and the fire where it now lies, after a turn or a move.
+- The doneness and the water that are reported for a single wedge.
+- That the best place is the best of the free ones, which is compared with trying every point.
+- That the frame rate makes no difference.
+
+**Checked at run time:** the ranges of what C passes in, and the library's own indexes and sums.
