@@ -44,6 +44,9 @@ pub type Oven {
   claim every method { identical(@layout, old @layout) }
   claim @stone.covers(@layout.floor)
 
+  // Each wedge is heated where it lies now, whatever turns and moves brought it there.
+  claim every pizza in @pizzas { pizza.is_heated_where_it_lies(@stone.columns) }
+
   // An id names one pizza, and is never used again.
   claim every i in 0..@pizzas.size {
     every j in 0..i { @pizzas[j].id < @pizzas[i].id }

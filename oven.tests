@@ -210,6 +210,27 @@ test "a quarter turn keeps each wedge's browning, and brings two others to the f
     is some(0 | 7)
 }
 
+test "a pizza bakes by its place and angle, however it came by them" {
+  var direct = opened(dome())
+  id = direct.load(margherita(), at(500, 500))
+  direct.turn(id, 135)
+
+  var roundabout = opened(dome())
+  _ = roundabout.load(margherita(), at(400, 350))
+  roundabout.turn(id, 200)
+  is_moved_last = each(false, true)
+  if not is_moved_last { roundabout.move(id, at(500, 500)) }
+  roundabout.turn(id, -65)
+  if is_moved_last { roundabout.move(id, at(500, 500)) }
+
+  direct.bake(45)
+  roundabout.bake(45)
+  expect roundabout.look(id) == direct.look(id) and roundabout.floor_map() == direct.floor_map()
+
+  // The fire is at 90 degrees, which is where the last two wedges meet.
+  expect direct.look(id).wedges.find_max_by(wedge => wedge.top) is some(6 | 7)
+}
+
 test "beside a fire, a pizza is only ever ready if it's turned" {
   is_turned = each(false, true)
   var oven = opened(dome())

@@ -4,7 +4,7 @@ import math { pi }
 import ./chamber { Chamber }
 import ./geometry { Disc }
 import ./recipe { Browning, Doneness, Recipe, combine }
-import ./stone { Footprint, Stone }
+import ./stone { Footprint, Stone, footprints_on_grid }
 import ./wedge { Heat, Wedge }
 
 // An oven never gives out the same one twice.
@@ -43,6 +43,13 @@ pub type Pizza {
 }
   // No wedge is ever lost, so none can be left out when the pizza is judged.
   claim @wedges.size == @recipe.toppings.size
+  // Nor is any left out when it's baked.
+  claim @footprints.size == @wedges.size
+
+// The wedges draw their heat from where the pizza's place and angle say that they are.
+pub spec fn Pizza.is_heated_where_it_lies(self, columns: Size) -> Bool {
+  identical(@footprints, footprints_on_grid(columns, @place, @angle, @wedges.size))
+}
 
 // It's made to the same recipe as `earlier`, and no face of any wedge is paler.
 pub spec fn Pizza.is_no_paler_than(self, earlier: Pizza) -> Bool {
@@ -97,6 +104,7 @@ pub fn Pizza.move(edit self, place: Disc, stone: Stone) {
 pub fn Pizza.bake(edit self, edit stone: Stone, edit chamber: Chamber) {
   claim @is_no_paler_than(old self)
   claim @id == old @id and @place == old @place and @angle == old @angle
+  claim identical(@footprints, old @footprints)
 
   for index, footprint in @footprints {
     edit wedge = @wedges[index]

@@ -111,7 +111,14 @@ pub proof fn Stone.has_tile_under(self, disc: Disc, floor: Floor) {
 // Divides a disc on the floor into `count` equal wedges. The first begins at `degrees`, which are
 // measured from the x axis toward the y axis, and the others follow in that direction.
 pub fn Stone.footprints(self, disc: Disc, degrees: Int, count: Size) -> List<Footprint> {
+  footprints_on_grid(@columns, disc, degrees, count)
+}
+
+// This isn't given the tiles, so a proof can see that heating them leaves a footprint up to date.
+pub fn footprints_on_grid(columns: Size, disc: Disc, degrees: Int, count: Size) -> List<Footprint> {
   require count > 0
+
+  claim result.size == count
 
   var footprints = List.filled(count, Footprint { shares: Map() })
   spacing = tile_size / samples_per_side
@@ -124,7 +131,7 @@ pub fn Stone.footprints(self, disc: Disc, degrees: Int, count: Size) -> List<Foo
 
       turns = dy.atan2(dx) / tau - F64(degrees) / 360.0
       wedge = (turns * F64(count)).floor().to_int() else panic("an angle is finite")
-      tile = down / samples_per_side * @columns + across / samples_per_side
+      tile = down / samples_per_side * columns + across / samples_per_side
       footprints[wedge.floor_mod(count)].shares.get_or_insert(tile, 0.0) += sample_share
     }
   }

@@ -1,5 +1,6 @@
 import math { pi }
 import ./geometry { Rectangle }
+import ./recipe { max_wedges }
 import ./samples { at, deck, is_near }
 
 test "a chilled core draws heat from its four neighbors alike, and none is lost" {
@@ -68,6 +69,49 @@ test "each thin wedge of the smallest pizza rests on the stone" (
   }
 
   expect is_near(area / (pi * 0.05 * 0.05), 1.0, 0.04)
+}
+
+// An empty footprint would turn the whole oven's heat to NaN. The points where the stone is felt
+// repeat every 5 mm and the wedges every 45 degrees, so these are all the ways that it can lie.
+test "however the smallest pizza lies, none of its wedges misses the stone" {
+  stone = soaked(deck())
+  for offset in 0..25 {
+    disc = Disc { x: 50 + offset % 5, y: 50 + offset / 5, diameter: 100 }
+    for degrees in 0..45 {
+      expect stone.footprints(disc, degrees, max_wedges).all(wedge => not wedge.shares.is_empty())
+    }
+  }
+}
+
+type Degrees = Int where 0 <= it < 360
+type WedgeCount = Int where 1 <= it <= max_wedges
+
+test "each footprint has the area and the centroid of its sector" (
+  x: Offset,
+  y: Offset,
+  degrees: Degrees,
+  count: WedgeCount,
+) {
+  stone = soaked(Layout { ..deck(), floor: :rectangular(Rectangle { width: 1300, depth: 900 }) })
+  disc = Disc { x: 850 + x, y: 410 + y, diameter: 801 }
+  half_angle = pi / F64(count)
+  for wedge, footprint in stone.footprints(disc, degrees, count) {
+    var tiles = 0.0, across = 0.0, down = 0.0
+    for tile, share in footprint.shares {
+      tiles += share
+      across += share * F64(tile % 65 * 20 + 10 - disc.x)
+      down += share * F64(tile / 65 * 20 + 10 - disc.y)
+    }
+
+    // The stone only knows a place to within half a tile.
+    bearing = F64(degrees).to_radians() + F64(2 * wedge + 1) * half_angle
+    distance = 2.0 / 3.0 * 400.5 * half_angle.sin() / half_angle
+    expect is_near(across / tiles, distance * bearing.cos(), 10.0)
+    expect is_near(down / tiles, distance * bearing.sin(), 10.0)
+
+    // Each straight edge can be out by half of the 5 mm between the points that are felt.
+    expect is_near(tiles * 400.0, half_angle * 400.5 * 400.5, 2.0 * 400.5 * 2.5)
+  }
 }
 
 test "a pizza that touches all four walls stays on the grid" {
