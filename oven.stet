@@ -75,6 +75,17 @@ spec fn Oven.has_room(self, center: Point, diameter: Length, moving: PizzaId?) -
     and every pizza in @pizzas { pizza.id == moving or are_apart(pizza.place, place) }
 }
 
+// The stone, the air, the door and the time are all as they were.
+spec fn Oven.differs_only_in_pizzas(self, earlier: Oven) -> Bool {
+  identical(self, Oven { ..earlier, pizzas: @pizzas, next_id: @next_id })
+}
+
+// Nothing but the door has changed.
+spec fn Oven.differs_only_in_door(self, earlier: Oven) -> Bool {
+  identical(self, Oven { ..earlier, chamber: @chamber })
+    and @chamber.differs_only_in_door(earlier.chamber)
+}
+
 // The pizza with this id has its whole history, and the other pizzas and the stone are untouched.
 spec fn Oven.has_only_handled(self, id: PizzaId, earlier: Oven) -> Bool {
   identical(self, Oven { ..earlier, pizzas: @pizzas })
@@ -91,7 +102,10 @@ spec fn Oven.has_only_handled(self, id: PizzaId, earlier: Oven) -> Bool {
 // Returns an empty oven that's fully heated, with its door closed.
 export fn Oven.new(layout: Layout) -> Oven fails BadLayout {
   claim if succeeds {
-    identical(result.layout, layout) and result.pizzas.is_empty()
+    identical(result.layout, layout)
+      and result.pizzas.is_empty()
+      and not result.chamber.is_door_open
+      and result.leftover_milliseconds == 0
   }
 
   if layout.problem() is some(problem) { fail problem }
@@ -99,19 +113,30 @@ export fn Oven.new(layout: Layout) -> Oven fails BadLayout {
   Oven { layout, stone: Stone.new(layout, chamber), chamber }
 }
 
-export fn Oven.open_door(edit self) { @chamber.is_door_open = true }
+export fn Oven.open_door(edit self) {
+  claim @chamber.is_door_open and @differs_only_in_door(old self)
 
-export fn Oven.close_door(edit self) { @chamber.is_door_open = false }
+  @chamber.is_door_open = true
+}
+
+export fn Oven.close_door(edit self) {
+  claim not @chamber.is_door_open and @differs_only_in_door(old self)
+
+  @chamber.is_door_open = false
+}
 
 // Puts a raw pizza on the stone, at an angle of 0.
 export fn Oven.load(edit self, recipe: Recipe, center: Point) -> PizzaId fails Refusal {
   claim succeeds == old (@chamber.is_door_open and @has_room(center, recipe.diameter, none))
   claim if fails { identical(self, old self) }
+  claim @differs_only_in_pizzas(old self)
 
   claim if succeeds {
     @pizzas.last() is some(pizza)
       and pizza.id == result
       and pizza.place.center() == center
+      and pizza.angle == 0
+      and pizza.is_raw()
       and identical(pizza.recipe, recipe)
       and identical(@pizzas[..@pizzas.size - 1], old @pizzas)
   }
@@ -167,6 +192,7 @@ export fn Oven.move(edit self, id: PizzaId, center: Point) fails Refusal {
 export fn Oven.take_out(edit self, id: PizzaId) -> PizzaReport fails Refusal {
   claim succeeds == old (@chamber.is_door_open and @pizzas.any(pizza => pizza.id == id))
   claim if fails { identical(self, old self) }
+  claim @differs_only_in_pizzas(old self)
 
   claim every i, pizza in old @pizzas {
     if succeeds and pizza.id == id {

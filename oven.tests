@@ -101,6 +101,27 @@ test "a pizza that's taken out frees its place, but not its id" {
   expect oven.take_out(first) fails :no_such_pizza
 }
 
+test "handling a pizza or the door neither warms the oven nor loses time" {
+  var quiet = opened(Layout { ..deck(), spare_watts: 0 })
+  id = quiet.load(margherita(), at(160, 480))
+  quiet.advance(20_070)
+
+  var busy = copy quiet
+  visitor = busy.load(margherita(), at(480, 160))
+  busy.turn(visitor, 90)
+  busy.move(visitor, at(480, 480))
+  _ = busy.take_out(visitor)
+  busy.close_door()
+  busy.open_door()
+
+  // These make up one more step, if the 70 ms were kept.
+  chilled = quiet.air_temperature()
+  quiet.advance(30)
+  busy.advance(30)
+  expect busy.air_temperature() == quiet.air_temperature() and quiet.air_temperature() < chilled
+  expect busy.floor_map() == quiet.floor_map() and busy.look(id) == quiet.look(id)
+}
+
 test "on a deck, a pizza is ready in six or seven minutes, and burnt in ten" {
   var oven = opened(deck())
   id = oven.load(margherita(), at(320, 320))

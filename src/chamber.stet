@@ -29,6 +29,10 @@ pub type Chamber {
   given: F64 = 0.0,
 }
 
+pub spec fn Chamber.differs_only_in_door(self, earlier: Chamber) -> Bool {
+  identical(self, Chamber { ..earlier, is_door_open: @is_door_open })
+}
+
 pub fn Chamber.new(layout: Layout) -> Chamber {
   bounds = layout.floor.bounds()
   Chamber {

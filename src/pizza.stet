@@ -51,6 +51,10 @@ pub spec fn Pizza.is_heated_where_it_lies(self, columns: Size) -> Bool {
   identical(@footprints, footprints_on_grid(columns, @place, @angle, @wedges.size))
 }
 
+pub spec fn Pizza.is_raw(self) -> Bool {
+  every wedge in @wedges { wedge.base == 0.0 and wedge.top == 0.0 }
+}
+
 // It's made to the same recipe as `earlier`, and no face of any wedge is paler.
 pub spec fn Pizza.is_no_paler_than(self, earlier: Pizza) -> Bool {
   identical(@recipe, earlier.recipe)
@@ -83,7 +87,7 @@ pub spec fn Pizza.is_described_by(self, report: PizzaReport) -> Bool {
 }
 
 pub fn Pizza.new(id: PizzaId, recipe: Recipe, place: Disc, stone: Stone) -> Pizza {
-  claim every wedge in result.wedges { wedge.base == 0.0 and wedge.top == 0.0 }
+  claim result.is_raw()
 
   wedges = recipe.toppings.map(topping => Wedge.new(recipe, topping, wedge_area(recipe)))
   Pizza { id, recipe, place, wedges, footprints: stone.footprints(place, 0, wedges.size) }

@@ -11,7 +11,7 @@ import ../src/samples { at }
 type Side = Int where 200 <= it <= 400
 type Diameter = Int where 100 <= it <= 200
 type Id = Int where 1 <= it <= 3
-type Seconds = Int where 0 <= it <= 20
+type Milliseconds = Int where 0 <= it <= 20_000
 
 data Build {
   is_round: Bool,
@@ -29,7 +29,7 @@ type Action =
   | turn(Id, Int)
   | move(Id, u8, u8)
   | take_out(Id)
-  | wait(Seconds, Bool)
+  | wait(Milliseconds, Bool)
 
 // The door is as wide as it can be, and the fire is set into the back wall.
 fn Build.oven(self) -> Oven {
@@ -63,10 +63,10 @@ fn act(edit oven: Oven, action: Action, frame: Size) {
     :turn(id, degrees) => oven.turn(id, degrees) catch _ {}
     :move(id, x, y) => oven.move(id, at(50 + Int(x), 50 + Int(y))) catch _ {}
     :take_out(id) => { _ = oven.take_out(id) } catch _ {}
-    :wait(seconds, is_closed) => {
+    :wait(milliseconds, is_closed) => {
       if is_closed { oven.close_door() }
-      for _ in 0..seconds * 1000 / frame { oven.advance(frame) }
-      oven.advance(seconds * 1000 % frame)
+      for _ in 0..milliseconds / frame { oven.advance(frame) }
+      oven.advance(milliseconds % frame)
       oven.open_door()
     }
   }
