@@ -178,6 +178,19 @@ test "a pizza leaves a cold spot, which fades slowly and gives the next one a pa
   expect oven.look(on_cold).wedges.all(wedge => wedge.base_doneness == :underdone)
 }
 
+test "a thicker stone holds more heat, so it's chilled less and browns the base more" {
+  bakes = [10, 20, 30, 60, 500].map(stone_thickness => {
+    var oven = opened(Layout { ..deck(), stone_thickness })
+    id = oven.load(margherita(), at(320, 320))
+    oven.bake(200)
+    (oven.stone_at(320, 320), oven.look(id).wedges[0].base)
+  })
+
+  for i in 1..bakes.size {
+    expect bakes[i].0 > bakes[i - 1].0 + 2.0 and bakes[i].1 > bakes[i - 1].1 + 0.2
+  }
+}
+
 test "pizzas compete for a weak burner" {
   var alone = opened(Layout { ..deck(), spare_watts: 600 })
   id = alone.load(margherita(), at(160, 480))

@@ -1,3 +1,4 @@
+import ./energy { joules_by_part }
 import ./geometry { Rectangle }
 import ./layout { Fire, Layout }
 import ./recipe { Topping }
@@ -18,32 +19,18 @@ fn Bake.step(edit self) {
   @chamber.finish_step()
 }
 
-// The joules in everything, counted from the boiling point. Water is counted as owing the heat that
-// will boil it, so that steam carries none away.
-fn Bake.joules(self) -> F64 {
-  var total = @chamber.capacity * (@chamber.temperature - 100.0)
-  for tile in @stone.tiles {
-    total += 0.0004 * (9000.0 * (tile.surface - 100.0) + @stone.core_capacity * (tile.core - 100.0))
-  }
-
-  for index, wedge in @pizza.wedges {
-    for layer in [wedge.crust, wedge.topping] {
-      sensible = (1700.0 * layer.solids + 4186.0 * layer.water) * (layer.temperature - 100.0)
-      total += (sensible - 2.26e6 * layer.water) * @stone.patch(@pizza.footprints[index]).area
-    }
-  }
-
-  total
+fn Bake.joules(self, layout: Layout) -> F64 {
+  joules_by_part(layout, @chamber, @stone, [@pizza]).sum()
 }
 
 test "with the burner off and the door closed, no heat is made or lost" {
   layout = Layout { ..each(deck(), dome()), spare_watts: 0 }
   var bake = Bake.new(layout, margherita(), Disc { x: 403, y: 451, diameter: 300 })
-  before = bake.joules()
+  before = bake.joules(layout)
   for _ in 0..2000 { bake.step() }
 
   expect bake.pizza.wedges.all(wedge => wedge.top > 10.0)
-  expect is_near(bake.joules(), before, 0.01)
+  expect is_near(bake.joules(layout), before, 0.01)
 }
 
 test "the thinnest bare pizza heats up steadily beside the hottest fire" {

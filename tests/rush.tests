@@ -2,10 +2,11 @@
 // must hold of the heat.
 
 import ../oven { Oven }
+import ../src/energy { joules_by_part }
 import ../src/geometry { Disc, Rectangle }
 import ../src/layout { Fire, Layout, Percent, RoomTemperature, StoneThickness, Thermostat, Watts }
 import ../src/recipe { Recipe }
-import ../src/samples { at }
+import ../src/samples { at, is_near }
 
 // Floors are small here so that many rushes can be tried. hosts/c/test_oven.c runs the largest.
 type Side = Int where 200 <= it <= 400
@@ -102,5 +103,30 @@ test "nothing gets colder than ice or hotter than the fire, and no topping gets 
         expect 0.0 <= wedge.topping_water <= before.wedges[index].topping_water
       }
     }
+  }
+}
+
+fn joules_in(oven: Oven) -> List<F64> {
+  joules_by_part(oven.layout, oven.chamber, oven.stone, oven.pizzas)
+}
+
+test "with the burner off and the door closed, the oven loses just what its pizzas gain" (
+  build: Build,
+  actions: List<Action>,
+) {
+  var oven = Build { ..build, spare_watts: 0 }.oven()
+  for action in actions {
+    act(edit oven, action, frame: 60_000)
+    before = joules_in(oven)
+    act(edit oven, :wait(2000, true), frame: 60_000)
+
+    var gained = 0.0, held = 0.0
+    for index, joules in joules_in(oven) {
+      gained += joules - before[index]
+      held += joules.abs()
+    }
+
+    // A topping may weigh tons, so the rounding grows with the heat that's held.
+    expect is_near(gained, 0.0, 1e-6 + held * 1e-13)
   }
 }
