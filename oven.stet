@@ -1,5 +1,6 @@
 // Simulates a pizza oven with a stone floor, for a game that trains cooks.
 
+import ./src/baking { Contents, after_steps }
 import ./src/chamber { Chamber, step_milliseconds }
 import ./src/geometry { Disc, Length, Point, are_apart, is_within }
 import ./src/layout { BadLayout, Layout }
@@ -97,6 +98,10 @@ spec fn Oven.has_only_handled(self, id: PizzaId, earlier: Oven) -> Bool {
         identical(@pizzas[i], before)
       }
     }
+}
+
+spec fn Oven.contents(self) -> Contents? {
+  Contents { pizzas: @pizzas, stone: @stone, chamber: @chamber }
 }
 
 // Returns an empty oven that's fully heated, with its door closed.
@@ -206,6 +211,13 @@ export fn Oven.take_out(edit self, id: PizzaId) -> PizzaReport fails Refusal {
 
 // Lets time pass. It makes no difference how the time is divided among calls.
 export fn Oven.advance(edit self, milliseconds: Milliseconds) {
+  // No time is lost: it bakes for each whole step, and keeps the rest for the next call.
+  spec time = old @leftover_milliseconds + milliseconds
+  claim @leftover_milliseconds == time % step_milliseconds
+  claim identical(after_steps((old self).contents(), time / step_milliseconds), @contents())
+
+  claim identical(@layout, old @layout) and @next_id == old @next_id
+  claim @chamber.is_door_open == old @chamber.is_door_open
   claim @pizzas.size == old @pizzas.size
   claim every i, before in old @pizzas {
     @pizzas[i].id == before.id
@@ -217,11 +229,31 @@ export fn Oven.advance(edit self, milliseconds: Milliseconds) {
   steps = milliseconds / step_milliseconds + odd_time / step_milliseconds
   @leftover_milliseconds = odd_time % step_milliseconds
 
-  for _ in 0..steps {
-    for edit pizza in @pizzas { pizza.bake(edit @stone, edit @chamber) }
-    @stone.finish_step(edit @chamber)
-    @chamber.finish_step()
+  for done in 0..steps {
+    invariant identical(after_steps((old self).contents(), done), @contents())
+
+    baking.step(edit @pizzas, edit @stone, edit @chamber)
   }
+}
+
+// Two calls of `advance` leave just the same oven as one call for their total, so the frame rate
+// makes no difference. This is only here to be proved.
+pub fn time_may_be_divided(
+  oven: Oven,
+  first: Milliseconds,
+  second: Milliseconds,
+) -> ProofOnly<Bool> {
+  claim result
+
+  var divided = copy oven, whole = copy oven
+  divided.advance(first)
+  spec early = (oven.leftover_milliseconds + first) / step_milliseconds
+  spec late = (divided.leftover_milliseconds + second) / step_milliseconds
+  divided.advance(second)
+  whole.advance(first + second)
+
+  proof baking.steps_add_up(oven.contents(), early, late)
+  proof_only(identical(divided, whole))
 }
 
 // Returns how a pizza is doing, or none if it isn't in the oven.
