@@ -42,7 +42,6 @@ pub type Oven {
   }
   claim every pizza in @pizzas { is_clear(pizza.place, @layout) }
   claim every pizza in @pizzas { pizza.place.diameter == pizza.recipe.diameter }
-  claim every method { identical(@layout, old @layout) }
   claim @stone.covers(@layout.floor)
 
   // Each wedge is heated where it lies now, whatever turns and moves brought it there.
@@ -53,16 +52,18 @@ pub type Oven {
     every j in 0..i { @pizzas[j].id < @pizzas[i].id }
   }
   claim every pizza in @pizzas { pizza.id < @next_id }
-  claim every method { @next_id >= old @next_id }
 
-  // Browning never reverses.
-  claim every method {
-    every before in old @pizzas {
-      every after in @pizzas {
-        if after.id == before.id { after.is_no_paler_than(before) }
-      }
+// Browning never reverses, the layout stays the same, and the next id never goes back.
+//
+// Each export that edits an oven claims this, and test/header.sh fails if one doesn't. A `claim
+// every method` would be shorter, but oven.h lists one as not proved even when it is.
+spec fn Oven.carries_on_from(self, earlier: Oven) -> Bool {
+  identical(@layout, earlier.layout) and @next_id >= earlier.next_id and every after in @pizzas {
+    every before in earlier.pizzas {
+      if after.id == before.id { after.is_no_paler_than(before) }
     }
   }
+}
 
 // The disc is on the floor, and in no fire.
 spec fn is_clear(place: Disc, layout: Layout) -> Bool {
@@ -119,12 +120,18 @@ export fn Oven.new(layout: Layout) -> Oven fails BadLayout {
 }
 
 export fn Oven.open_door(edit self) {
+  // Browning never reverses.
+  claim @carries_on_from(old self)
+
   claim @chamber.is_door_open and @differs_only_in_door(old self)
 
   @chamber.is_door_open = true
 }
 
 export fn Oven.close_door(edit self) {
+  // Browning never reverses.
+  claim @carries_on_from(old self)
+
   claim not @chamber.is_door_open and @differs_only_in_door(old self)
 
   @chamber.is_door_open = false
@@ -132,6 +139,9 @@ export fn Oven.close_door(edit self) {
 
 // Puts a raw pizza on the stone, at an angle of 0.
 export fn Oven.load(edit self, recipe: Recipe, center: Point) -> PizzaId fails Refusal {
+  // Browning never reverses.
+  claim @carries_on_from(old self)
+
   claim succeeds == old (@chamber.is_door_open and @has_room(center, recipe.diameter, none))
   claim if fails { identical(self, old self) }
   claim @differs_only_in_pizzas(old self)
@@ -139,6 +149,7 @@ export fn Oven.load(edit self, recipe: Recipe, center: Point) -> PizzaId fails R
   claim if succeeds {
     @pizzas.last() is some(pizza)
       and pizza.id == result
+      and result == old @next_id
       and pizza.place.center() == center
       and pizza.angle == 0
       and pizza.is_raw()
@@ -157,6 +168,9 @@ export fn Oven.load(edit self, recipe: Recipe, center: Point) -> PizzaId fails R
 
 // Turns a pizza where it lies. Positive degrees go from the x axis toward the y axis.
 export fn Oven.turn(edit self, id: PizzaId, degrees: Int) fails Refusal {
+  // Browning never reverses.
+  claim @carries_on_from(old self)
+
   claim succeeds == old (@chamber.is_door_open and @pizzas.any(pizza => pizza.id == id))
   claim if fails { identical(self, old self) }
   claim @has_only_handled(id, old self)
@@ -174,6 +188,9 @@ export fn Oven.turn(edit self, id: PizzaId, degrees: Int) fails Refusal {
 
 // Lifts a pizza to another place, without turning it. Nothing is checked along the way there.
 export fn Oven.move(edit self, id: PizzaId, center: Point) fails Refusal {
+  // Browning never reverses.
+  claim @carries_on_from(old self)
+
   claim succeeds
     == old (@chamber.is_door_open and any pizza in @pizzas {
       pizza.id == id and @has_room(center, pizza.place.diameter, id)
@@ -195,6 +212,9 @@ export fn Oven.move(edit self, id: PizzaId, center: Point) fails Refusal {
 
 // Takes a pizza out for good, and returns how it turned out.
 export fn Oven.take_out(edit self, id: PizzaId) -> PizzaReport fails Refusal {
+  // Browning never reverses.
+  claim @carries_on_from(old self)
+
   claim succeeds == old (@chamber.is_door_open and @pizzas.any(pizza => pizza.id == id))
   claim if fails { identical(self, old self) }
   claim @differs_only_in_pizzas(old self)
@@ -211,13 +231,16 @@ export fn Oven.take_out(edit self, id: PizzaId) -> PizzaReport fails Refusal {
 
 // Lets time pass. It makes no difference how the time is divided among calls.
 export fn Oven.advance(edit self, milliseconds: Milliseconds) {
-  // No time is lost: it bakes for each whole step, and keeps the rest for the next call.
+  // Browning never reverses.
+  claim @carries_on_from(old self)
+
   spec time = old @leftover_milliseconds + milliseconds
+
+  // No time is lost: it bakes for each whole step, and keeps the rest for the next call.
   claim @leftover_milliseconds == time % step_milliseconds
   claim identical(after_steps((old self).contents(), time / step_milliseconds), @contents())
 
-  claim identical(@layout, old @layout) and @next_id == old @next_id
-  claim @chamber.is_door_open == old @chamber.is_door_open
+  claim @next_id == old @next_id and @chamber.is_door_open == old @chamber.is_door_open
   claim @pizzas.size == old @pizzas.size
   claim every i, before in old @pizzas {
     @pizzas[i].id == before.id
