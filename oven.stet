@@ -77,6 +77,28 @@ spec fn Oven.has_room(self, center: Point, diameter: Length, moving: PizzaId?) -
     and every pizza in @pizzas { pizza.id == moving or are_apart(pizza.place, place) }
 }
 
+// What the refusal says is true of putting a new pizza at that place, or the one that's `moving`.
+spec fn Oven.is_fair(
+  self,
+  refusal: Refusal,
+  center: Point,
+  diameter: Length,
+  moving: PizzaId?,
+) -> Bool {
+  place = Disc.at(center, diameter)
+  match refusal {
+    :door_closed => not @chamber.is_door_open
+    :no_such_pizza => false
+    :off_floor => not (place is some(disc) and is_within(disc, @layout.floor))
+    :hits_fire(index) => place is some(disc)
+      and @layout.fires.get(index) is some(fire)
+      and not are_apart(fire.place, disc)
+    :hits_pizza(id) => place is some(disc)
+      and id != moving
+      and any pizza in @pizzas { pizza.id == id and not are_apart(pizza.place, disc) }
+  }
+}
+
 // The stone, the air, the door and the time are all as they were.
 spec fn Oven.differs_only_in_pizzas(self, earlier: Oven) -> Bool {
   identical(self, Oven { ..earlier, pizzas: @pizzas, next_id: @next_id })
@@ -144,6 +166,7 @@ export fn Oven.load(edit self, recipe: Recipe, center: Point) -> PizzaId fails R
 
   claim succeeds == old (@chamber.is_door_open and @has_room(center, recipe.diameter, none))
   claim if fails { identical(self, old self) }
+  claim if fails refusal { @is_fair(refusal, center, recipe.diameter, none) }
   claim @differs_only_in_pizzas(old self)
 
   claim if succeeds {
@@ -197,6 +220,12 @@ export fn Oven.move(edit self, id: PizzaId, center: Point) fails Refusal {
     })
 
   claim if fails { identical(self, old self) }
+  claim if fails refusal {
+    every pizza in @pizzas {
+      if pizza.id == id { @is_fair(refusal, center, pizza.place.diameter, id) }
+    }
+  }
+
   claim @has_only_handled(id, old self)
 
   claim every i, before in old @pizzas {
@@ -337,6 +366,7 @@ fn Oven.free_place(self, center: Point, diameter: Length, moving: PizzaId? = non
     fails Refusal {
   claim succeeds == @has_room(center, diameter, moving)
   claim if succeeds { result == Disc.at(center, diameter) }
+  claim if fails refusal { @is_fair(refusal, center, diameter, moving) }
 
   place = Disc.at(center, diameter) else fail :off_floor
   if not @layout.floor.holds(place) { fail :off_floor }

@@ -3,7 +3,7 @@
 import math { pi }
 import ./chamber { Chamber }
 import ./geometry { Disc }
-import ./recipe { Browning, Doneness, Recipe, combine }
+import ./recipe { Browning, Doneness, Limits, Recipe, combine }
 import ./stone { Footprint, Stone, footprints_on_grid }
 import ./wedge { Heat, Wedge }
 
@@ -75,7 +75,10 @@ pub spec fn Pizza.is_described_by(self, report: PizzaReport) -> Bool {
     and report.angle == @angle
     and report.wedges.size == @wedges.size
     and every i, wedge in @wedges {
-      identical(report.wedges[i].base, wedge.base) and identical(report.wedges[i].top, wedge.top)
+      identical(report.wedges[i].base, wedge.base)
+        and identical(report.wedges[i].top, wedge.top)
+        and is_verdict_on(report.wedges[i].base_doneness, wedge.base, @recipe.base)
+        and is_verdict_on(report.wedges[i].top_doneness, wedge.top, @recipe.top)
     }
     and (report.doneness is :ready) == every wedge in @wedges {
       @recipe.base.least <= wedge.base <= @recipe.base.most
@@ -84,6 +87,14 @@ pub spec fn Pizza.is_described_by(self, report: PizzaReport) -> Bool {
     and (report.doneness is :burnt) == any wedge in @wedges {
       wedge.base > @recipe.base.most or wedge.top > @recipe.top.most
     }
+}
+
+spec fn is_verdict_on(doneness: Doneness, browning: Browning, limits: Limits) -> Bool {
+  match doneness {
+    :underdone => browning < limits.least
+    :ready => limits.least <= browning <= limits.most
+    :burnt => browning > limits.most
+  }
 }
 
 pub fn Pizza.new(id: PizzaId, recipe: Recipe, place: Disc, stone: Stone) -> Pizza {
