@@ -5,8 +5,9 @@ import ../oven { Oven }
 import ../src/energy { joules_by_part }
 import ../src/geometry { Disc, Rectangle }
 import ../src/layout { Fire, Layout, Percent, RoomTemperature, StoneThickness, Thermostat, Watts }
-import ../src/recipe { Recipe }
-import ../src/samples { at, is_near }
+import ../src/recipe { Recipe, Topping }
+import ../src/samples { at, is_near, margherita }
+import ./plain { PlainOven }
 
 // Floors are small here so that many rushes can be tried. hosts/c/test_oven.c runs the largest.
 type Side = Int where 200 <= it <= 400
@@ -129,4 +130,66 @@ test "with the burner off and the door closed, the oven loses just what its pizz
     // A topping may weigh tons, so the rounding grows with the heat that's held.
     expect is_near(gained, 0.0, 1e-6 + held * 1e-13)
   }
+}
+
+// Plays a rush in the oven and in its plain version, and compares them after each action.
+fn compare_with_plain(build: Build, actions: [Action]) -> Oven {
+  var oven = build.oven()
+  var plain = PlainOven.new(oven.layout)
+  for action in actions {
+    id = oven.next_id
+    act(edit oven, action, frame: 16)
+    if action is :load(base, diameter) and oven.pizza(id) is not none {
+      plain.load(id, Recipe { ..base, diameter })
+    }
+
+    if action is :wait(milliseconds, is_closed) {
+      plain.wait(milliseconds, not is_closed, oven.all_pizzas())
+    }
+
+    plain.expect_to_match(oven)
+  }
+
+  oven
+}
+
+test "the heat agrees with a plain version" (build: Build, actions: List<Action>) {
+  _ = compare_with_plain(build, actions)
+}
+
+// Generated rushes are mostly too short to boil a topping dry, or to turn one pizza twice.
+test "the heat agrees with a plain version through a whole rush" {
+  build = Build {
+    is_round: each(false, true),
+    width: 390,
+    depth: 330,
+    stone_thickness: each(12, 45),
+    extra_heat: 25,
+    thermostat: 380,
+    spare_watts: 900,
+    room_temperature: 25,
+  }
+
+  toppings = [(0, 0), (2, 30), (6, 65), (9, 90), (14, 50)].map(((grams, moisture)) => Topping {
+    grams,
+    moisture,
+  })
+
+  uneven = Recipe { ..margherita(), toppings, thickness: 2, start_temperature: 5 }
+  handling: List<Action> = [
+    :load(uneven, 141),
+    :load(margherita(), 110),
+    :turn(1, 100),
+    :turn(1, 33),
+    :take_out(2),
+    :move(1, 120, 45),
+    :load(uneven, 100),
+    :turn(3, -70),
+  ]
+
+  actions = handling.flat_map(action => [action, :wait(3_030, false), :wait(14_020, true)])
+  [first, third] = compare_with_plain(build, actions).all_pizzas() else panic("two are left")
+  expect first.place.center() == at(170, 95) and (first.angle, third.angle) == (133, 290)
+  expect first.wedges[1].topping_water == 0.0 and first.wedges[4].topping_water > 0.0
+  expect first.wedges.all(wedge => wedge.base > 5.0 and wedge.top > 1.0)
 }
