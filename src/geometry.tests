@@ -39,3 +39,21 @@ test "a point that's far away is on no floor" {
   point = Point { x: each(Int.min_value(), -1, Int.max_value()), y: 50 }
   expect not Floor.round(5000).has(point) and Disc.at(point, 300) is none
 }
+
+test "the largest floor includes its far walls" {
+  floor = Floor.rectangular(Rectangle { width: 5000, depth: 5000 })
+  expect floor.has(Point { x: each(0, 5000), y: each(0, 5000) })
+}
+
+// Their claims allow a cautious answer, which would only make the search for a place slow.
+test "the tests for a whole square of centers are exact" {
+  obstacle = disc(300, 250, 131)
+  for left in 160..440 by 7 {
+    for front in 110..390 by 7 {
+      centers = Square { left, front, right: left + 5, back: front + 5 }
+      blocked = List.filled_by(36, i => obstacle.overlaps(disc(left + i % 6, front + i / 6, 100)))
+      expect obstacle.blocks_all(centers, 100) == not blocked.has(false)
+      expect obstacle.blocks_any(centers, 100) == blocked.has(true)
+    }
+  }
+}

@@ -1,3 +1,4 @@
+import ./geometry { Rectangle }
 import ./samples { at, deck, dome }
 
 test "a door may be as wide as the floor, and no wider" {
@@ -21,7 +22,21 @@ test "a fire's glow fades from its edge to its reach" {
 test "only the strongest fire counts" {
   var layout = dome()
   layout.fires.push(Fire { ..layout.fires[0], extra_heat: 10 })
+  if each(false, true) { layout.fires.reverse() }
   expect layout.exposure(at(500, 800)).glow == 0.3
+}
+
+test "each of many fires heats its own stretch of the floor" {
+  fires = List.filled_by(16, i => Fire {
+    place: Disc { x: 300 * i, y: 600, diameter: 100 },
+    extra_heat: 50 - i,
+    reach: 100,
+  })
+
+  layout = Layout { ..deck(), floor: :rectangular(Rectangle { width: 5000, depth: 600 }), fires }
+  for i in 0..16 {
+    expect layout.exposure(at(300 * i, 550)).glow == F64(50 - i) / 100.0
+  }
 }
 
 test "the draft is strongest across the doorway, and reaches in as far as the door is wide" {

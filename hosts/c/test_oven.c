@@ -133,6 +133,7 @@ static void test_largest_oven(void) {
   oven_drop_PizzaReport(&served.ok);
 
   recipe.diameter = 100;
+  recipe.start_temperature = 60;  // Warm dough starts to brown at once.
   for (int i = 0; i < 50 * 50 - 1; i++) {
     oven_Point center = {50 + i % 50 * 100, 50 + i / 50 * 100};
     EXPECT(oven_Oven_load(&oven, &recipe, &center).kind == oven_IntOrRefusal_ok);
@@ -144,6 +145,13 @@ static void test_largest_oven(void) {
 
   oven_PizzaReportList all = oven_Oven_all_pizzas(&oven);
   EXPECT(all.size == 2500 && all.data[2499].place.x == 4950 && all.data[2499].place.y == 4950);
+
+  // However crowded the oven is, no wedge is left out of the baking.
+  for (size_t i = 0; i < all.size; i++) {
+    EXPECT(all.data[i].wedges.size == oven_max_wedges);
+    for (int j = 0; j < oven_max_wedges; j++) EXPECT(all.data[i].wedges.data[j].base > 0);
+  }
+
   oven_drop_PizzaReportList(&all);
   oven_drop_Oven(&oven);
 }
