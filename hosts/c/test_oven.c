@@ -1,5 +1,6 @@
 // Calls the built library as a game would.
 #include <math.h>
+#include <pthread.h>
 #include <stdio.h>
 #include <stdlib.h>
 #include "oven.h"
@@ -156,10 +157,61 @@ static void test_largest_oven(void) {
   oven_drop_Oven(&oven);
 }
 
+typedef struct {
+  const oven_Oven *shared;
+  double browning;
+} Visit;
+
+// Bakes a pizza in an oven of its own, and keeps asking about one that other threads also read.
+static void *visit(void *argument) {
+  Visit *self = argument;
+  oven_Oven own = build(&deck);
+  int64_t id = load_at_best(&own, &margherita);
+  for (int second = 0; second < 100; second++) {
+    oven_Oven_advance(&own, 1000);
+    EXPECT(oven_Oven_best_place(self->shared, &margherita).is_some);
+
+    const oven_Oven *ovens[] = {self->shared, &own};
+    for (int i = 0; i < 2; i++) {
+      oven_PizzaReportOrNone pizza = oven_Oven_pizza(ovens[i], id);
+      EXPECT(pizza.is_some);
+      self->browning += pizza.value.wedges.data[0].base;
+      oven_drop_PizzaReportOrNone(&pizza);
+    }
+  }
+
+  oven_drop_Oven(&own);
+  return NULL;
+}
+
+static void test_threads(void) {
+  oven_Oven shared = build(&deck);
+  load_at_best(&shared, &margherita);
+  oven_Oven_advance(&shared, 60000);
+  Visit alone = {.shared = &shared};
+  visit(&alone);
+  EXPECT(alone.browning > 0);
+
+  enum { THREADS = 4 };
+  pthread_t threads[THREADS];
+  Visit visits[THREADS];
+  for (int i = 0; i < THREADS; i++) {
+    visits[i] = (Visit){.shared = &shared};
+    EXPECT(pthread_create(&threads[i], NULL, visit, &visits[i]) == 0);
+  }
+
+  for (int i = 0; i < THREADS; i++) {
+    EXPECT(pthread_join(threads[i], NULL) == 0 && visits[i].browning == alone.browning);
+  }
+
+  oven_drop_Oven(&shared);
+}
+
 int main(void) {
   test_bad_layout();
   test_open_door();
   test_one_bake();
   test_values_out_of_range();
   test_largest_oven();
+  test_threads();
 }
