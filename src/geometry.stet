@@ -80,6 +80,7 @@ pub fn Disc.blocks_all(self, centers: Square, diameter: Length) -> Bool {
       squared_length(@x - disc.x, @y - disc.y) <= squared_length(farthest_x, farthest_y)
     }
   } by {
+    // It's no farther along either axis.
     length_grows(@x - disc.x, @y - disc.y, farthest_x, farthest_y)
   }
 
