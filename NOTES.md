@@ -12,13 +12,15 @@
 ## Rules that must always hold
 1. Pizzas never overlap each other, a fire or a wall.
 2. Browning never reverses.
-3. Turning or moving a pizza carries each wedge's history with it.
+3. Turning or moving a pizza carries each wedge's history with it, and each wedge is then heated
+   where it lies.
 4. A pizza is called ready exactly when every wedge meets the recipe's limits for both base and top.
 5. The place that's suggested for the next pizza is free, and I'm never told that there's no room
    when there is.
 6. The heat that a pizza gets is taken from the oven, and the stone stays cold where it sat until it
-   has had time to recover.
-7. The same actions at the same times bake the same pizzas, whatever the game's frame rate.
+   has had time to recover. Heat only moves as time passes, so no action gives any back.
+7. The same actions at the same times bake the same pizzas, whatever the game's frame rate, and no
+   action loses time.
 
 ## Other rules
 - Pizzas may touch each other, a fire or a wall.
