@@ -1,0 +1,43 @@
+# Reviews
+
+## 2027-01-09
+I read the code and its claims against SPEC.md, and called the release from C. I tried:
+- 11,000 random ovens under the address sanitizer, with values at the edges of their ranges, wild
+  ids, turns and positions, and the caller's lists freed after each call. None panicked or leaked.
+- Filling 790 evenly hot floors by `best_place`, against trying every millimeter.
+- `best_place` through 36 rushes, against the stone that's really under each free place.
+- Changing one thing at a time: the stone, the dough, the number of wedges and the floor's shape.
+- README's example, its demo and its timings, and ovens left alone for hours and for days.
+
+### Bugs
+1. **A tie for the best place doesn't go to the place that's farthest from the floor's middle.**
+   NOTES.md and oven.h say that it does, to leave room for more pizzas. On a fresh 810 × 410 mm deck
+   with no fire, load 200 mm pizzas at each best place. All the stone is equally hot, so the sixth
+   should go to (300, 310), against the back wall, and eight should fit. It went to (299, 290), 20 mm
+   off the wall, and only seven fit. A 1016 mm square took 15 pizzas of 254 mm, and not 16. The rule
+   was broken on 277 of the 790 floors.
+
+### For the owner to decide
+Each of these could be what you want, so I didn't count it as a bug.
+1. **Should the best place plan for a full oven?** The rule for ties is only a rule of thumb. It puts
+   eight 300 mm pizzas on a 1500 × 600 mm deck that has room for ten, since the fifth nestles between
+   two corner ones. The alternative is to prefer rows.
+2. **Should `advance` refuse a very long time?** It accepts any. Eight hours take 7 s in an oven a
+   meter across, so a game that passes a clock's reading by mistake would hang for days. I stopped
+   such a call after 10 s. SPEC.md gives no limit, and any limit would refuse some real waits.
+3. **Should a pizza have a least number of wedges?** Each wedge is judged by its average, and there's
+   one for each topping in the recipe. After 100 s beside the demo's fire, a pizza with one wedge is
+   ready, with a base of 65. With eight, the same pizza is burnt, with bases from 51 to 84.
+4. **Should a bad recipe or layout be refused, and not abort the game?** Frozen dough at -18 °C
+   aborts it unless the call is inside `oven_TRY`. So does any other value that's out of its range.
+5. **Are whole millimeters fine enough?** A pizza with an odd diameter can't touch a straight wall.
+   So a 610 mm (24 inch) square deck takes two 305 mm (12 inch) pizzas, where a real one takes four.
+6. **Are 20 mm tiles fine enough for the best place?** It can reach a little way onto a cold spot when
+   wholly fresh stone is free. Its stone was on average under 1 °C further from the ideal than the
+   true best's, and at worst 7 °C.
+7. **Should a round oven hold less heat than a square one?** Its stone and its air go on behind the
+   walls, so it bakes exactly as the square around it does, with 27% more of each than it should have.
+8. **Should a very quick opening of the door cost heat?** Only the door's state at each 100 ms counts.
+   One that was open for 99 ms of every 100, for a minute, cost nothing.
+9. **Should charcoal ever be ready?** Browning stops at 100, so a recipe whose upper limits are 100 is
+   still ready after an hour.
