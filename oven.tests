@@ -310,6 +310,16 @@ test "on an even floor, the best places fill a deck without wasting room" {
   expect oven.all_pizzas().size == across * deep
 }
 
+test "equally good places go against the walls, even where those don't line up with the tiles" {
+  var oven = opened(Layout { ..deck(), floor: :rectangular(Rectangle { width: 810, depth: 410 }) })
+  recipe = Recipe { ..margherita(), diameter: 200 }
+  while oven.best_place(recipe) is some(center) { _ = oven.load(recipe, center) }
+
+  corners = [at(100, 310), at(710, 310), at(100, 100), at(710, 100)]
+  between = [at(300, 310), at(510, 310), at(300, 100), at(510, 100)]
+  expect oven.all_pizzas().map(pizza => pizza.place.center()) == corners[..] + between
+}
+
 test "a gap is found even if only one point in it will do" {
   var oven = opened(Layout { ..deck(), floor: :rectangular(Rectangle { width: 906, depth: 302 }) })
   recipe = Recipe { ..margherita(), diameter: 302 }
