@@ -5,7 +5,7 @@ import ./src/chamber { Chamber, step_milliseconds }
 import ./src/geometry { Disc, Length, Point, are_apart, is_within }
 import ./src/layout { BadLayout, Layout }
 import ./src/pizza { Pizza, PizzaId, PizzaReport }
-import ./src/placement { Space }
+import ./src/placement { Space, is_no_worse, mismatches }
 import ./src/recipe { Recipe }
 import ./src/stone { Stone }
 
@@ -333,6 +333,19 @@ export fn Oven.best_place(self, recipe: Recipe) -> Point? {
   claim if result is some(center) { @has_room(center, recipe.diameter, none) }
   claim every center: Point {
     if @has_room(center, recipe.diameter, none) { result is not none }
+  }
+
+  spec costs =
+    mismatches(@stone.temperatures(), @stone.columns, recipe.diameter, recipe.ideal_floor)
+
+  // No free place has better stone, or stone that's as good and farther from the middle.
+  claim every center: Point {
+    if @has_room(center, recipe.diameter, none) {
+      result is some(chosen)
+        and Disc.at(chosen, recipe.diameter) is some(best)
+        and Disc.at(center, recipe.diameter) is some(other)
+        and is_no_worse(best, other, costs, @stone, @layout.floor)
+    }
   }
 
   obstacles = @layout.fires.map(fire => fire.place) + @pizzas.map(pizza => pizza.place)

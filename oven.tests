@@ -310,6 +310,25 @@ test "on an even floor, the best places fill a deck without wasting room" {
   expect oven.all_pizzas().size == across * deep
 }
 
+type UsualDiameter = Int where 200 <= it <= 400
+type Slack = Int where 0 <= it <= 20
+
+// With five across or more, one may nestle between two others. See NOTES.md.
+test "the best places fill a small deck, whatever the size of the pizzas" (
+  diameter: UsualDiameter,
+  slack: Slack,
+) {
+  (across, deep) = (each(2..=4), each(2..=4))
+
+  // A center is a whole millimeter, so an odd pizza stays half of one from each wall.
+  margin = slack + diameter % 2
+  sides = Rectangle { width: diameter * across + margin, depth: diameter * deep + margin }
+  var oven = opened(Layout { ..deck(), floor: :rectangular(sides) })
+  recipe = Recipe { ..margherita(), diameter }
+  while oven.best_place(recipe) is some(center) { _ = oven.load(recipe, center) }
+  expect oven.all_pizzas().size == across * deep
+}
+
 test "equally good places go against the walls, even where those don't line up with the tiles" {
   var oven = opened(Layout { ..deck(), floor: :rectangular(Rectangle { width: 810, depth: 410 }) })
   recipe = Recipe { ..margherita(), diameter: 200 }

@@ -40,6 +40,14 @@ pub spec fn is_within(disc: Disc, floor: Floor) -> Bool {
   }
 }
 
+// The square of twice the distance from the floor's middle to the disc's center.
+pub spec fn remoteness(disc: Disc, floor: Floor) -> Int {
+  match floor {
+    :rectangular(sides) => squared_length(2 * disc.x - sides.width, 2 * disc.y - sides.depth)
+    :round(across) => squared_length(2 * disc.x - across, 2 * disc.y - across)
+  }
+}
+
 pub spec fn Square.has_center_of(self, disc: Disc) -> Bool {
   @left <= disc.x <= @right and @front <= disc.y <= @back
 }

@@ -1,7 +1,7 @@
 // Finds the best free place for a pizza. The stone is compared tile by tile, but room is looked for
 // millimeter by millimeter, so that a pizza that only just fits is never turned away.
 
-import ./geometry { Disc, Floor, Length, Square, are_apart, is_within }
+import ./geometry { Disc, Floor, Length, Square, are_apart, is_within, remoteness }
 import ./stone { Stone, tile_size }
 
 // A floor, and all that stands on it.
@@ -9,6 +9,20 @@ pub data Space { floor: Floor, obstacles: List<Disc> }
 
 pub spec fn Space.is_free(self, place: Disc) -> Bool {
   is_within(place, @floor) and every obstacle in @obstacles { are_apart(obstacle, place) }
+}
+
+// The first place's tile has the lower cost, or the same and the place is no nearer the middle.
+pub spec fn is_no_worse(
+  first: Disc,
+  second: Disc,
+  costs: [Int],
+  stone: Stone,
+  floor: Floor,
+) -> Bool {
+  costs.get(stone.tile_under(first)) is some(first_cost)
+    and costs.get(stone.tile_under(second)) is some(second_cost)
+    and first_cost <= second_cost
+    and (first_cost < second_cost or remoteness(first, floor) >= remoteness(second, floor))
 }
 
 // Returns a free place in the tile whose stone is closest to the `ideal` temperature, or none if
@@ -19,6 +33,14 @@ pub fn Space.best_place(self, diameter: Length, ideal: Int, stone: Stone) -> Dis
   claim if result is some(place) { place.diameter == diameter and @is_free(place) }
   claim every place: Disc {
     if place.diameter == diameter and @is_free(place) { result is not none }
+  }
+
+  spec tile_costs = mismatches(stone.temperatures(), stone.columns, diameter, ideal)
+
+  claim every place: Disc {
+    if place.diameter == diameter and @is_free(place) {
+      result is some(best) and is_no_worse(best, place, tile_costs, stone, @floor)
+    }
   }
 
   costs = mismatches(stone.temperatures(), stone.columns, diameter, ideal)
@@ -96,7 +118,7 @@ fn Space.free_place_among(self, centers: Square, diameter: Length) -> Disc? {
 // For a pizza in the middle of each tile, returns how far the stone under it is from `ideal`, as
 // the mean square in whole degrees. Squares count against stone that's only right on average, and
 // whole numbers make equal places tie exactly.
-fn mismatches(temperatures: [F64], columns: Size, diameter: Length, ideal: Int) -> List<Int> {
+pub fn mismatches(temperatures: [F64], columns: Size, diameter: Length, ideal: Int) -> List<Int> {
   // Running totals give the sum over any run of tiles by one subtraction.
   var totals: List<Int> = [0]
   for index, temperature in temperatures {

@@ -52,8 +52,10 @@ test "the search agrees with trying every point" (seed: u32, is_round: Bool) {
   space = Space { floor, obstacles: List.filled_by(rng.below(4), _ => random_disc(edit rng)) }
   (diameter, ideal) = (100 + rng.below(40), 300 + rng.below(150))
 
-  // The fires are only here to heat the stone unevenly.
-  fires = List.filled_by(2, _ => Fire { place: random_disc(edit rng), extra_heat: 50, reach: 150 })
+  // The fires are only here to heat the stone unevenly. Weak ones leave many ties, and cold ones
+  // leave nothing else.
+  extra_heat = each(0, 1, 50)
+  fires = List.filled_by(2, _ => Fire { place: random_disc(edit rng), extra_heat, reach: 150 })
   layout = Layout { ..deck(), floor, fires }
   stone = Stone.new(layout, Chamber.new(layout))
   costs =
@@ -67,9 +69,8 @@ test "the search agrees with trying every point" (seed: u32, is_round: Bool) {
   }
 
   best = free.min_by(place => {
-    (row, column) = (place.y / 20, place.x / 20)
-    tile_rank = plain_rank(floor.bounds(), column * 20 + 10, row * 20 + 10)
-    (costs[row * stone.columns + column], tile_rank, plain_rank(floor.bounds(), place.x, place.y))
+    cost = costs[place.y / 20 * stone.columns + place.x / 20]
+    (cost, plain_rank(floor.bounds(), place.x, place.y))
   })
 
   expect space.best_place(diameter, ideal, stone) == best
