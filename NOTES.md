@@ -29,9 +29,11 @@
 - A pizza that's taken out can't be put back.
 - A pizza with any burnt base or top is called burnt, even if other parts are still raw.
 - Baking advances in steps of 100 ms. Time that's left over is kept for the next call.
-- The stone is kept in 20 mm tiles. Places are compared by the tile that holds their center, to the
-  whole degree, and a tie goes to the place that's farthest from the floor's middle.
-- The best place goes by the stone as it is now. It doesn't plan for later pizzas.
+- The stone is kept in 20 mm tiles. A place's stone is judged from the tile that holds its center, to
+  the whole degree. A tie goes to the place that's farthest from the floor's middle, to the
+  millimeter, and then to the back and to the left.
+- The best place goes by the stone as it is now. It doesn't plan for later pizzas, so on a deck for
+  five or more across it may waste room.
 - Where two fires reach, only the stronger counts. A fire may be set into a wall, as long as its
   center is on the floor.
 - The door is in the middle of the front, and no wider than the floor.

@@ -328,7 +328,7 @@ export fn Oven.all_pizzas(self) -> List<PizzaReport> {
 
 // Returns the center of the free place whose stone is closest all over to the recipe's ideal
 // temperature, or none if the pizza fits nowhere. Ties go to the place that's farthest from the
-// floor's middle, which leaves room for more.
+// floor's middle, which tends to leave room for more.
 export fn Oven.best_place(self, recipe: Recipe) -> Point? {
   claim if result is some(center) { @has_room(center, recipe.diameter, none) }
   claim every center: Point {

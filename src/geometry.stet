@@ -135,6 +135,32 @@ pub fn Floor.has(self, point: Point) -> Bool {
   0 <= point.x <= max_length and 0 <= point.y <= max_length and @holds_circle(point.x, point.y, 0)
 }
 
+// Returns the square of twice the distance from the floor's middle to a point.
+pub fn Floor.from_middle(self, x: Coordinate, y: Coordinate) -> Int {
+  square(2 * x - @bounds().width) + square(2 * y - @bounds().depth)
+}
+
+// Returns the most that `from_middle` can be for any of `centers`.
+pub fn Floor.farthest_in(self, centers: Square) -> Int {
+  claim every disc: Disc {
+    if centers.has_center_of(disc) { remoteness(disc, self) <= result }
+  }
+
+  Rectangle { width, depth } = @bounds()
+  farthest_x = max(width - 2 * centers.left, 2 * centers.right - width)
+  farthest_y = max(depth - 2 * centers.front, 2 * centers.back - depth)
+  prove every disc: Disc {
+    if centers.has_center_of(disc) {
+      squared_length(2 * disc.x - width, 2 * disc.y - depth)
+        <= squared_length(farthest_x, farthest_y)
+    }
+  } by {
+    length_grows(2 * disc.x - width, 2 * disc.y - depth, farthest_x, farthest_y)
+  }
+
+  square(farthest_x) + square(farthest_y)
+}
+
 // Lengths are doubled here and below, because a radius may end in half a millimeter.
 fn Floor.holds_circle(self, x: Coordinate, y: Coordinate, diameter: Coordinate) -> Bool {
   match self {

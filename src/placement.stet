@@ -25,8 +25,8 @@ pub spec fn is_no_worse(
     and (first_cost < second_cost or remoteness(first, floor) >= remoteness(second, floor))
 }
 
-// Returns a free place in the tile whose stone is closest to the `ideal` temperature, or none if
-// there's no room.
+// Returns the free place whose stone is closest to the `ideal` temperature, or none if there's no
+// room. Many tiles may be equally close, and then `tie_break` chooses among all of their places.
 pub fn Space.best_place(self, diameter: Length, ideal: Int, stone: Stone) -> Disc? {
   proved require stone.covers(@floor)
 
@@ -44,11 +44,10 @@ pub fn Space.best_place(self, diameter: Length, ideal: Int, stone: Stone) -> Dis
   }
 
   costs = mismatches(stone.temperatures(), stone.columns, diameter, ideal)
+
+  // With the most promising tiles first, few of the others have to be searched.
   var tiles = List.filled_by(costs.size, tile => tile)
-  tiles.sort_by(tile => {
-    area = stone.area_of(tile)
-    (costs[tile], tie_break(@floor, area.left + tile_size / 2, area.front + tile_size / 2))
-  })
+  tiles.sort_by(tile => (costs[tile], -@floor.farthest_in(stone.area_of(tile))))
 
   prove every tile in 0..stone.rows * stone.columns { tiles.has(tile) }
   prove every disc: Disc {
@@ -60,25 +59,46 @@ pub fn Space.best_place(self, diameter: Length, ideal: Int, stone: Stone) -> Dis
     stone.has_tile_under(disc, @floor)
   }
 
+  var best: Disc? = none, best_cost = 0
   for done, tile in tiles {
+    invariant if best is some(found) {
+      found.diameter == diameter
+        and @is_free(found)
+        and costs.get(stone.tile_under(found)) == best_cost
+    }
+
     invariant every disc: Disc {
-      if disc.diameter == diameter and @is_free(disc) {
-        not tiles[..done].has(stone.tile_under(disc))
+      if disc.diameter == diameter
+          and @is_free(disc)
+          and tiles[..done].has(stone.tile_under(disc)) {
+        best is some(found) and is_no_worse(found, disc, costs, stone, @floor)
       }
     }
 
-    if @free_place_among(stone.area_of(tile), diameter) is some(place) { return place }
+    // Pass over a tile if not even its outer corner could match the best so far.
+    (area, cost) = (stone.area_of(tile), costs[tile])
+    if best is some(found)
+        and (best_cost, -@floor.from_middle(found.x, found.y)) < (cost, -@floor.farthest_in(area)) {
+      continue
+    }
+
+    place = @free_place_among(area, diameter) else continue
+    if best is some(found)
+        and (best_cost, tie_break(@floor, found)) < (cost, tie_break(@floor, place)) {
+      continue
+    }
+
+    (best, best_cost) = (place, cost)
   }
 
-  none
+  best
 }
 
 // Orders places that are equally good: farthest from the floor's middle first, then the back, then
-// the left. Filling the corners first leaves room for the most pizzas. If the back came first, the
+// the left. Filling the corners first tends to leave room for more. If the back came first, the
 // third pizza on a deck for four would nestle between the other two, and use up both front places.
-fn tie_break(floor: Floor, x: Int, y: Int) -> (Int, Int, Int) {
-  (dx, dy) = (2 * x - floor.bounds().width, 2 * y - floor.bounds().depth)
-  (-(dx * dx + dy * dy), -y, x)
+fn tie_break(floor: Floor, place: Disc) -> (Int, Int, Int) {
+  (-floor.from_middle(place.x, place.y), -place.y, place.x)
 }
 
 spec fn Space.is_candidate(self, place: Disc, centers: Square, diameter: Length) -> Bool {
@@ -86,9 +106,11 @@ spec fn Space.is_candidate(self, place: Disc, centers: Square, diameter: Length)
 }
 
 fn Space.free_place_among(self, centers: Square, diameter: Length) -> Disc? {
-  claim if result is some(place) { place.diameter == diameter and @is_free(place) }
+  claim if result is some(place) { @is_candidate(place, centers, diameter) }
   claim every place: Disc {
-    if @is_candidate(place, centers, diameter) { result is not none }
+    if @is_candidate(place, centers, diameter) {
+      result is some(best) and remoteness(best, @floor) >= remoteness(place, @floor)
+    }
   }
 
   // Most tiles are either deep inside an obstacle's reach or far from it, so settle those first.
@@ -98,10 +120,10 @@ fn Space.free_place_among(self, centers: Square, diameter: Length) -> Disc? {
   var free = List<Disc>()
   for y in centers.front..centers.back + 1 {
     for x in centers.left..centers.right + 1 {
-      invariant every disc in free { disc.diameter == diameter and @is_free(disc) }
+      invariant every disc in free { @is_candidate(disc, centers, diameter) }
       invariant every disc: Disc {
         if @is_candidate(disc, centers, diameter) and (disc.y < y or disc.y == y and disc.x < x) {
-          not free.is_empty()
+          free.has(disc)
         }
       }
 
@@ -112,7 +134,7 @@ fn Space.free_place_among(self, centers: Square, diameter: Length) -> Disc? {
     }
   }
 
-  free.min_by(place => tie_break(@floor, place.x, place.y))
+  free.min_by(place => tie_break(@floor, place))
 }
 
 // For a pizza in the middle of each tile, returns how far the stone under it is from `ideal`, as
