@@ -72,42 +72,46 @@ the program, unless the call is made inside `oven_TRY`. So check a recipe that y
 file with `oven_TRY(NULL, oven_Oven_best_place(oven, &recipe)) == oven_RETURNED`.
 
 A full oven that's a meter across takes about 0.5 ms for each second of baking, and 1 ms to find a
-place. The largest, at 5 m with 2,500 pizzas, takes about 25 ms, 300 ms and 20 MB.
+place. The largest, at 5 m with 2,500 pizzas of 32 wedges, takes about 60 ms, 200 ms and 30 MB.
+`advance` has no upper limit, so give it the time since the last call, and never a clock's reading.
 
 ## How sure it is
 **Proved,** for every call that returns:
 - Pizzas never overlap each other, a fire or a wall.
-- With the door open, a pizza can be loaded at or moved to any free place, and any pizza in the oven
-  can be turned or taken out. A refused action changes nothing. If a pizza can't be loaded, or one
-  in the oven can't be moved, the reason that's given is true.
-- A pizza goes in with no browning, at an angle of 0, and with an id that has never been used.
 - Browning never reverses.
-- Turning or moving a pizza gives it the angle or the place that was asked for, and keeps each
-  wedge's heat, water and browning.
-- The patches of stone that a pizza's wedges rest on are those for its present place and angle,
-  whatever turns and moves led there. That they have the right shape, and that each wedge takes its
-  heat from its own, is only tested.
-- Loading, turning, moving or taking out a pizza leaves the other pizzas, the stone, the air, the
-  door and the time as they were. Opening or closing the door changes only the door.
-- `advance` runs one step of baking for each 100 ms, and keeps the rest for the next call. Two calls
-  leave exactly the same oven as one for their total, so the frame rate makes no difference. What a
-  step does to the heat is only tested.
 - A pizza is called ready exactly when every wedge is within the recipe's limits for both base and
   top, and burnt exactly when a base or a top is over its limit. Each wedge's base and top are
   reported with their true browning, and judged by the same limits.
-- The best place is free, and there is one whenever the pizza fits anywhere, to the millimeter.
+- With the door open, a pizza can be loaded at or moved to any free place, and any pizza in the oven
+  can be turned or taken out.
+- A refused action changes nothing. If a pizza can't be loaded, or one in the oven can't be moved,
+  the reason that's given is true.
+- A pizza goes in with no browning, at an angle of 0, and with an id that its oven has never used.
+- Turning or moving a pizza gives it the angle or the place that was asked for, and keeps each
+  wedge's heat, water and browning. The stone under each wedge is then looked up again.
+- Handling a pizza leaves the other pizzas, the stone, the air, the door and the time as they were.
+  Opening or closing the door changes only the door.
+- The frame rate makes no difference. `advance` runs one step of baking for each 100 ms, and keeps
+  the rest for the next call, so two calls leave exactly the same oven as one for their total.
+- The best place is free, and there is one whenever the pizza fits anywhere.
+- No free place has a better score for its stone than the best place. Of those with the same score,
+  none is farther from the floor's middle.
+
+A place is centered on a whole millimeter, so a pizza with an odd diameter needs a little spare room.
 
 The proofs are about the Stet source. They don't show that a call returns, and they don't cover the
 C that calls it. The oven.h that `stet release` writes lists the claims as proved, with their limits.
 The one from `stet build` lists them all as not proved, since that command doesn't prove claims.
 
 **Only tested:**
-- The heat: cold spots and their recovery, the stone's thickness, fires, the door, boiling, the pace
-  of browning, and the temperatures and water that are reported. These are compared with a slow,
-  plain version in tests/plain.tests, on floors of up to 400 mm. That has the same physics, and the
-  constants in both are plausible, and not measured.
+- All that a step of baking does: cold spots and their recovery, the stone's thickness, fires, the
+  door, boiling and the pace of browning. The same goes for the temperatures and water that are
+  reported. These are compared with a slow, plain version in tests/plain.tests, on floors of up to
+  400 mm. That has the same physics, and the constants in both are plausible, and not measured.
+- That the stone that's looked up for a wedge is really under it, and is what heats it.
 - That a closed oven with no burner neither makes nor loses heat.
-- That the best place is the best of the free ones, which is compared with trying every point.
+- That a place's score says how close its stone is to the recipe's ideal. It's worked out on 20 mm
+  tiles, so the best place can reach a little way onto a cold spot.
 - Which layouts are refused, and which reason is given when a turn or a take-out is refused or an id
   is unknown.
 - From C: the largest oven, values that are out of range, leaks, and threads that read one oven.
