@@ -15,13 +15,14 @@ I read the code and its claims against SPEC.md, and called the release from C. I
    with no fire, load 200 mm pizzas at each best place. All the stone is equally hot, so the sixth
    should go to (300, 310), against the back wall, and eight should fit. It went to (299, 290), 20 mm
    off the wall, and only seven fit. A 1016 mm square took 15 pizzas of 254 mm, and not 16. The rule
-   was broken on 277 of the 790 floors.
+   was broken on 277 of the 790 floors. **Fixed,** and the rule is now proved.
 
 ### For the owner to decide
 Each of these could be what you want, so I didn't count it as a bug.
 1. **Should the best place plan for a full oven?** The rule for ties is only a rule of thumb. It puts
    eight 300 mm pizzas on a 1500 × 600 mm deck that has room for ten, since the fifth nestles between
-   two corner ones. The alternative is to prefer rows.
+   two corner ones. The alternative is to prefer rows. Now that the rule is followed exactly, 100 of
+   the 790 floors take more pizzas, and 66 take fewer. A 1510 × 610 mm deck went from ten to eight.
 2. **Should `advance` refuse a very long time?** It accepts any. Eight hours take 7 s in an oven a
    meter across, so a game that passes a clock's reading by mistake would hang for days. I stopped
    such a call after 10 s. SPEC.md gives no limit, and any limit would refuse some real waits.
