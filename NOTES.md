@@ -1,15 +1,7 @@
 # Notes
 
 ## Open questions
-- SPEC.md doesn't say what makes a free place the *best*. The hottest stone is usually next to the
-  fire, where a pizza burns, so each recipe names the floor temperature that it wants, and the best
-  place is the one whose stone is closest to that all over.
-- SPEC.md gives no measurements. The heat constants are plausible values, tuned to give familiar
-  baking times. They should be compared with the chain's own ovens before cooks learn timings here.
-- "The recipe's limits for both base and top" are taken to be a least and a most browning for each.
-  Wet toppings delay the top's browning, but have no limit of their own.
-- SPEC.md doesn't say how fine the simulation has to be, how full an oven should get, or what bad
-  input should do. REVIEWS.md lists nine such choices, each with a case that shows it.
+None.
 
 ## Rules that must always hold
 1. Pizzas never overlap each other, a fire or a wall.
@@ -23,20 +15,41 @@
    has had time to recover. Heat only moves as time passes, so no action gives any back.
 7. The same actions at the same times bake the same pizzas, whatever the game's frame rate, and no
    action loses time.
+8. No number in a layout, a recipe or a time aborts the game. It's refused exactly when it's out of
+   range, the field that's named really is wrong, and the refusal changes nothing.
+9. I'm never told that there's no room when the trouble is my recipe.
+10. The best place is judged by all the stone under the pizza, against the recipe's own ideal.
+11. A topping is spread over its wedge's true area.
+12. A wider door loses more heat.
 
 ## Other rules
-- Pizzas may touch each other, a fire or a wall. Their centers are whole millimeters.
+- No value is adjusted to fit its range. One that's out of range is reported before any other reason,
+  such as a closed door or a door that's too wide.
+- Of several bad fields, the first in its struct in oven.h is named. Fires and toppings are taken one
+  at a time, from position 0, and the number of wedges comes before any topping.
+- Limits are bad if either is out of range or isn't a number, or if the least is above the most. The
+  refusal only names the base or the top.
+- `advance` takes 0 to 3,600,000 ms in one call, and refuses anything else at once.
+- The heat constants are plausible values, tuned to give familiar baking times, and not measured.
+- A recipe's limits are a least and a most browning, for the base and for the top. Wet toppings delay
+  the top's browning, but have no limit of their own.
+- Pizzas may touch each other, a fire or a wall. Their centers are whole millimeters, so one with an
+  odd diameter can't quite touch a straight wall.
 - Actions take no time, and nothing blocks the peel's way to a free place. The game decides how long
   the door stays open.
 - A pizza that's taken out can't be put back.
 - A pizza with any burnt base or top is called burnt, even if other parts are still raw.
-- A wedge browns evenly, by the average of its heat, so fewer wedges show less unevenness.
+- A wedge browns evenly, by the average of its heat, so fewer wedges show less unevenness. A pizza
+  may have just one, and can then be ready where the same pizza in eight would be burnt.
 - Browning stops at 100, so a recipe that allows 100 never burns.
 - Baking advances in steps of 100 ms. Time that's left over is kept for the next call. Each step goes
-  by the door and the pizzas as they are at its end.
-- The stone is kept in 20 mm tiles. A place's stone is judged from the tile that holds its center, to
-  the whole degree. A tie goes to the place that's farthest from the floor's middle, to the
+  by the door and the pizzas as they are at its end, so a door that's opened and shut between two
+  steps costs no heat.
+- The best place is the free one whose stone is closest all over to the recipe's ideal temperature,
+  and not the hottest. A tie goes to the place that's farthest from the floor's middle, to the
   millimeter, and then to the back and to the left.
+- The stone is kept in 20 mm tiles. A place's stone is judged from the tile that holds its center, to
+  the whole degree, so the best place can reach a little way onto a cold spot.
 - The best place goes by the stone as it is now. It doesn't plan for later pizzas, so on a deck for
   five or more across it may waste room.
 - Where two fires reach, only the stronger counts. A fire may be set into a wall, as long as its

@@ -18,7 +18,8 @@ I read the code and its claims against SPEC.md, and called the release from C. I
    was broken on 277 of the 790 floors. **Fixed,** and the rule is now proved.
 
 ### For the owner to decide
-Each of these could be what you want, so I didn't count it as a bug.
+Each of these could be what you want, so I didn't count it as a bug. **Since decided:** 2 and 4 are
+to be refused, and the others stay as they are. NOTES.md gives the rules.
 1. **Should the best place plan for a full oven?** The rule for ties is only a rule of thumb. It puts
    eight 300 mm pizzas on a 1500 × 600 mm deck that has room for ten, since the fifth nestles between
    two corner ones. The alternative is to prefer rows. Now that the rule is followed exactly, 100 of
