@@ -42,7 +42,7 @@ int main(void) {
   if (id.kind != oven_IntOrRefusal_ok) return 1;
   oven_Oven_close_door(oven);
 
-  oven_Oven_advance(oven, 400 * 1000);
+  if (oven_Oven_advance(oven, 400 * 1000).kind != oven_NothingOrRefusal_ok) return 1;
 
   oven_PizzaReportOrNone pizza = oven_Oven_pizza(oven, id.ok);
   puts(pizza.value.doneness == oven_Doneness_ready ? "Ready!" : "Not ready.");
@@ -57,7 +57,7 @@ int main(void) {
 | `new` | Builds a heated oven with a rectangular or round floor, and any number of fires |
 | `open_door`, `close_door` | An open door drains the air, and chills the front of the floor |
 | `load`, `turn`, `move`, `take_out` | Handle a pizza through the open door, or say why they can't |
-| `advance` | Lets some milliseconds pass |
+| `advance` | Lets 0 to 3,600,000 milliseconds pass, and refuses any other number |
 | `pizza`, `all_pizzas` | Report place, angle and doneness, with each wedge's browning and water |
 | `floor_temperature`, `floor_map`, `air_temperature` | Report the heat |
 | `best_place` | Finds the free place whose stone is closest to the recipe's ideal temperature |
@@ -67,13 +67,13 @@ degrees Celsius. Browning runs from 0 (raw) through about 50 (golden) to 100 (ch
 gives each field's meaning and range. Free the oven, reports and maps with their `oven_drop_…`
 functions, and don't use an oven on one thread while another changes it.
 
-Any position, turn or id is safe to pass. A layout, a recipe or a time that's out of its range aborts
+Any position, turn or id is safe to pass. A layout or a recipe that's out of its range aborts
 the program, unless the call is made inside `oven_TRY`. So check a recipe that you've read from a
 file with `oven_TRY(NULL, oven_Oven_best_place(oven, &recipe)) == oven_RETURNED`.
 
 A full oven that's a meter across takes about 0.5 ms for each second of baking, and 1 ms to find a
 place. The largest, at 5 m with 2,500 pizzas of 32 wedges, takes about 60 ms, 200 ms and 30 MB.
-`advance` has no upper limit, so give it the time since the last call, and never a clock's reading.
+Give `advance` the time since the last call, and make a wait of over an hour from several calls.
 
 ## How sure it is
 **Proved,** for every call that returns:

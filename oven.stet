@@ -12,11 +12,20 @@ import ./src/stone { Stone }
 // The side of each square in a FloorMap, in millimeters.
 export const tile_size = stone.tile_size
 
-pub type Milliseconds = Int where 0 <= it
+// The most time that one call of `advance` takes, which is an hour.
+export const max_milliseconds = 3_600_000
+
+pub type Milliseconds = Int where 0 <= it <= max_milliseconds
 
 // Why an action was refused. A refused action changes nothing. A fire is named by its position in
 // the layout's list.
-pub type Refusal = door_closed | no_such_pizza | off_floor | hits_fire(Size) | hits_pizza(PizzaId)
+pub type Refusal =
+  | door_closed
+  | no_such_pizza
+  | off_floor
+  | hits_fire(Size)
+  | hits_pizza(PizzaId)
+  | bad_milliseconds
 
 // The stone's surface, as square tiles that cover the floor's bounding rectangle.
 pub data FloorMap {
@@ -88,7 +97,7 @@ spec fn Oven.is_fair(
   place = Disc.at(center, diameter)
   match refusal {
     :door_closed => not @chamber.is_door_open
-    :no_such_pizza => false
+    :no_such_pizza | :bad_milliseconds => false
     :off_floor => not (place is some(disc) and is_within(disc, @layout.floor))
     :hits_fire(index) => place is some(disc)
       and @layout.fires.get(index) is some(fire)
@@ -125,6 +134,10 @@ spec fn Oven.has_only_handled(self, id: PizzaId, earlier: Oven) -> Bool {
 
 spec fn Oven.contents(self) -> Contents? {
   Contents { pizzas: @pizzas, stone: @stone, chamber: @chamber }
+}
+
+spec fn Oven.steps_in(self, milliseconds: Int) -> Int {
+  (@leftover_milliseconds + milliseconds) / step_milliseconds
 }
 
 // Returns an empty oven that's fully heated, with its door closed.
@@ -258,16 +271,22 @@ export fn Oven.take_out(edit self, id: PizzaId) -> PizzaReport fails Refusal {
   @pizzas.remove(@reach(id)).report()
 }
 
-// Lets time pass. It makes no difference how the time is divided among calls.
-export fn Oven.advance(edit self, milliseconds: Milliseconds) {
+// Lets 0 to 3,600,000 milliseconds pass, and refuses any other number. It makes no difference how
+// the time is divided among calls, so make a longer wait of several.
+export fn Oven.advance(edit self, milliseconds: Int) fails Refusal {
   // Browning never reverses.
   claim @carries_on_from(old self)
+
+  claim succeeds == (0 <= milliseconds <= 3_600_000)
+  claim if fails refusal { refusal is :bad_milliseconds and identical(self, old self) }
 
   spec time = old @leftover_milliseconds + milliseconds
 
   // No time is lost: it bakes for each whole step, and keeps the rest for the next call.
-  claim @leftover_milliseconds == time % step_milliseconds
-  claim identical(after_steps((old self).contents(), time / step_milliseconds), @contents())
+  claim if succeeds { @leftover_milliseconds == time % step_milliseconds }
+  claim if succeeds {
+    identical(after_steps((old self).contents(), time / step_milliseconds), @contents())
+  }
 
   claim @next_id == old @next_id and @chamber.is_door_open == old @chamber.is_door_open
   claim @pizzas.size == old @pizzas.size
@@ -276,6 +295,8 @@ export fn Oven.advance(edit self, milliseconds: Milliseconds) {
       and @pizzas[i].place == before.place
       and @pizzas[i].angle == before.angle
   }
+
+  if not (0 <= milliseconds <= max_milliseconds) { fail :bad_milliseconds }
 
   odd_time = @leftover_milliseconds + milliseconds % step_milliseconds
   steps = milliseconds / step_milliseconds + odd_time / step_milliseconds
@@ -295,17 +316,44 @@ pub fn time_may_be_divided(
   first: Milliseconds,
   second: Milliseconds,
 ) -> ProofOnly<Bool> {
-  claim result
+  require first + second <= max_milliseconds
+
+  claim succeeds and result
 
   var divided = copy oven, whole = copy oven
   divided.advance(first)
-  spec early = (oven.leftover_milliseconds + first) / step_milliseconds
-  spec late = (divided.leftover_milliseconds + second) / step_milliseconds
+  proof baking.steps_add_up(oven.contents(), oven.steps_in(first), divided.steps_in(second))
+
   divided.advance(second)
   whole.advance(first + second)
-
-  proof baking.steps_add_up(oven.contents(), early, late)
   proof_only(identical(divided, whole))
+}
+
+// Nor does it matter where a wait is divided if it's too long for one call.
+pub fn long_wait_may_be_divided(
+  oven: Oven,
+  first: Milliseconds,
+  second: Milliseconds,
+  other_first: Milliseconds,
+  other_second: Milliseconds,
+) -> ProofOnly<Bool> {
+  require first + second == other_first + other_second
+
+  claim succeeds and result
+
+  var one = copy oven, other = copy oven
+  one.advance(first)
+  other.advance(other_first)
+  proof baking.steps_add_up(oven.contents(), oven.steps_in(first), one.steps_in(second))
+  proof baking.steps_add_up(
+    oven.contents(),
+    oven.steps_in(other_first),
+    other.steps_in(other_second),
+  )
+
+  one.advance(second)
+  other.advance(other_second)
+  proof_only(identical(one, other))
 }
 
 // Returns how a pizza is doing, or none if it isn't in the oven.

@@ -47,3 +47,14 @@ pub fn margherita() -> Recipe {
     top: Limits { least: 35.0, most: 65.0 },
   }
 }
+
+// A deck of the chain's usual size.
+pub fn wide_deck() -> Layout {
+  Layout { ..deck(), floor: :rectangular(Rectangle { width: 900, depth: 640 }) }
+}
+
+// The margherita in README.md.
+pub fn quartered() -> Recipe {
+  toppings = List.filled(4, Topping { grams: 40, moisture: 65 })
+  Recipe { ..margherita(), toppings, ideal_floor: 300 }
+}

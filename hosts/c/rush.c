@@ -131,7 +131,7 @@ static void work_rush(Cook cook) {
     tend_pizzas(&cook);
     if (cook.loaded < ORDERS && cook.second >= cook.loaded * SECONDS_BETWEEN_ORDERS) start_order(&cook);
     if (cook.second >= cook.close_door_at) oven_Oven_close_door(&cook.oven);
-    oven_Oven_advance(&cook.oven, 1000);
+    require(oven_Oven_advance(&cook.oven, 1000).kind == oven_NothingOrRefusal_ok, "let a second pass");
   }
 
   draw_floor(&cook.oven);

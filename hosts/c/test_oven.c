@@ -110,8 +110,40 @@ static void test_values_out_of_range(void) {
     EXPECT(oven_TRY(NULL, oven_Oven_load(&oven, &bad[i], &middle)) == oven_PANICKED);
   }
 
-  EXPECT(oven_TRY(NULL, oven_Oven_advance(&oven, -1)) == oven_PANICKED);
   EXPECT(load_at_best(&oven, &margherita) == 1);
+  oven_drop_Oven(&oven);
+}
+
+static void test_bad_times(void) {
+  oven_Oven oven = build(&deck);
+  oven_Oven_open_door(&oven);
+
+  int64_t bad[] = {INT64_MIN, -1, oven_max_milliseconds + 1, 1800000000000, INT64_MAX};
+  for (size_t i = 0; i < sizeof bad / sizeof *bad; i++) {
+    oven_NothingOrRefusal waited = oven_Oven_advance(&oven, bad[i]);
+    EXPECT(waited.kind == oven_NothingOrRefusal_failed);
+    EXPECT(waited.failed.kind == oven_Refusal_bad_milliseconds);
+  }
+
+  EXPECT(oven_Oven_advance(&oven, 0).kind == oven_NothingOrRefusal_ok);
+  EXPECT(oven_Oven_air_temperature(&oven) == 300);
+  oven_drop_Oven(&oven);
+}
+
+// This is here since an hour of baking is too slow for Stet's tests, which aren't optimized.
+static void test_longest_time(void) {
+  oven_Layout layout = deck;
+  layout.floor.rectangular.width = 900;
+  oven_Oven oven = build(&layout);
+  oven_Oven_open_door(&oven);
+  EXPECT(oven_Oven_load(&oven, &margherita, &(oven_Point){450, 320}).kind == oven_IntOrRefusal_ok);
+  oven_Oven_close_door(&oven);
+
+  EXPECT(oven_Oven_advance(&oven, 400000).kind == oven_NothingOrRefusal_ok);
+  EXPECT(oven_Oven_advance(&oven, 3600000).kind == oven_NothingOrRefusal_ok);
+  oven_PizzaReportOrNone pizza = oven_Oven_pizza(&oven, 1);
+  EXPECT(pizza.is_some && pizza.value.doneness == oven_Doneness_burnt);
+  oven_drop_PizzaReportOrNone(&pizza);
   oven_drop_Oven(&oven);
 }
 
@@ -212,6 +244,8 @@ int main(void) {
   test_open_door();
   test_one_bake();
   test_values_out_of_range();
+  test_bad_times();
+  test_longest_time();
   test_largest_oven();
   test_threads();
 }
