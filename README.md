@@ -35,10 +35,13 @@ int main(void) {
   if (built.kind != oven_OvenOrBadLayout_ok) return 1;
   oven_Oven *oven = &built.ok;
 
-  oven_PointOrNone best = oven_Oven_best_place(oven, &recipe);
-  if (!best.is_some) return 1;
+  oven_PointOrNoneOrRefusal best = oven_Oven_best_place(oven, &recipe);
+  if (best.kind != oven_PointOrNoneOrRefusal_ok) return 1;  // best.failed.bad_recipe names a field.
+  if (!best.ok.is_some) return 1;                           // There's no room.
+  oven_Point place = best.ok.value;
+
   oven_Oven_open_door(oven);
-  oven_IntOrRefusal id = oven_Oven_load(oven, &recipe, &best.value);
+  oven_IntOrRefusal id = oven_Oven_load(oven, &recipe, &place);
   if (id.kind != oven_IntOrRefusal_ok) return 1;
   oven_Oven_close_door(oven);
 
@@ -46,7 +49,7 @@ int main(void) {
 
   oven_PizzaReportOrNone pizza = oven_Oven_pizza(oven, id.ok);
   puts(pizza.value.doneness == oven_Doneness_ready ? "Ready!" : "Not ready.");
-  printf("The stone is down to %.0f C.\n", oven_Oven_floor_temperature(oven, &best.value).value);
+  printf("The stone is down to %.0f C.\n", oven_Oven_floor_temperature(oven, &place).value);
   oven_drop_PizzaReportOrNone(&pizza);
   oven_drop_Oven(oven);
 }
@@ -67,9 +70,8 @@ degrees Celsius. Browning runs from 0 (raw) through about 50 (golden) to 100 (ch
 gives each field's meaning and range. Free the oven, reports and maps with their `oven_drop_…`
 functions, and don't use an oven on one thread while another changes it.
 
-Any position, turn or id is safe to pass. A layout or a recipe that's out of its range aborts
-the program, unless the call is made inside `oven_TRY`. So check a recipe that you've read from a
-file with `oven_TRY(NULL, oven_Oven_best_place(oven, &recipe)) == oven_RETURNED`.
+Any position, turn or id is safe to pass. `load` and `best_place` refuse a recipe with a value that's
+out of range. A layout with one aborts the program, unless the call is made inside `oven_TRY`.
 
 A full oven that's a meter across takes about 0.5 ms for each second of baking, and 1 ms to find a
 place. The largest, at 5 m with 2,500 pizzas of 32 wedges, takes about 60 ms, 200 ms and 30 MB.

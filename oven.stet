@@ -3,10 +3,10 @@
 import ./src/baking { Contents, after_steps }
 import ./src/chamber { Chamber, step_milliseconds }
 import ./src/geometry { Disc, Length, Point, are_apart, is_within }
+import ./src/input { Recipe, RecipeField }
 import ./src/layout { BadLayout, Layout }
 import ./src/pizza { Pizza, PizzaId, PizzaReport }
 import ./src/placement { Space, is_no_worse, mismatches }
-import ./src/recipe { Recipe }
 import ./src/stone { Stone }
 
 // The side of each square in a FloorMap, in millimeters.
@@ -25,6 +25,7 @@ pub type Refusal =
   | off_floor
   | hits_fire(Size)
   | hits_pizza(PizzaId)
+  | bad_recipe(RecipeField)
   | bad_milliseconds
 
 // The stone's surface, as square tiles that cover the floor's bounding rectangle.
@@ -97,7 +98,7 @@ spec fn Oven.is_fair(
   place = Disc.at(center, diameter)
   match refusal {
     :door_closed => not @chamber.is_door_open
-    :no_such_pizza | :bad_milliseconds => false
+    :no_such_pizza | :bad_recipe(_) | :bad_milliseconds => false
     :off_floor => not (place is some(disc) and is_within(disc, @layout.floor))
     :hits_fire(index) => place is some(disc)
       and @layout.fires.get(index) is some(fire)
@@ -172,14 +173,25 @@ export fn Oven.close_door(edit self) {
   @chamber.is_door_open = false
 }
 
-// Puts a raw pizza on the stone, at an angle of 0.
+// Puts a raw pizza on the stone, at an angle of 0. A bad recipe is reported before any other
+// reason.
 export fn Oven.load(edit self, recipe: Recipe, center: Point) -> PizzaId fails Refusal {
   // Browning never reverses.
   claim @carries_on_from(old self)
 
-  claim succeeds == old (@chamber.is_door_open and @has_room(center, recipe.diameter, none))
+  claim succeeds
+    == (recipe.is_in_range()
+      and old (@chamber.is_door_open and @has_room(center, recipe.diameter, none)))
+
   claim if fails { identical(self, old self) }
-  claim if fails refusal { @is_fair(refusal, center, recipe.diameter, none) }
+  claim if fails refusal {
+    if recipe.is_in_range() {
+      @is_fair(refusal, center, recipe.diameter, none)
+    } else {
+      refusal is :bad_recipe(field) and recipe.is_first_wrong_in(field)
+    }
+  }
+
   claim @differs_only_in_pizzas(old self)
 
   claim if succeeds {
@@ -189,16 +201,17 @@ export fn Oven.load(edit self, recipe: Recipe, center: Point) -> PizzaId fails R
       and pizza.place.center() == center
       and pizza.angle == 0
       and pizza.is_raw()
-      and identical(pizza.recipe, recipe)
+      and recipe.is_kept_in(pizza.recipe)
       and identical(@pizzas[..@pizzas.size - 1], old @pizzas)
   }
 
+  checked = recipe.checked() catch field { fail :bad_recipe(field) }
   if not @chamber.is_door_open { fail :door_closed }
-  place = @free_place(center, recipe.diameter)
+  place = @free_place(center, checked.diameter)
 
   id = @next_id
   @next_id += 1
-  @pizzas.push(Pizza.new(id, recipe, place, @stone))
+  @pizzas.push(Pizza.new(id, checked, place, @stone))
   id
 }
 
@@ -376,11 +389,17 @@ export fn Oven.all_pizzas(self) -> List<PizzaReport> {
 
 // Returns the center of the free place whose stone is closest all over to the recipe's ideal
 // temperature, or none if the pizza fits nowhere. Ties go to the place that's farthest from the
-// floor's middle, which tends to leave room for more.
-export fn Oven.best_place(self, recipe: Recipe) -> Point? {
-  claim if result is some(center) { @has_room(center, recipe.diameter, none) }
+// floor's middle, which tends to leave room for more. It only fails with bad_recipe.
+export fn Oven.best_place(self, recipe: Recipe) -> Point? fails Refusal {
+  // A bad recipe is refused, and never answered with a place or with no room.
+  claim succeeds == recipe.is_in_range()
+  claim if fails refusal {
+    refusal is :bad_recipe(field) and recipe.is_first_wrong_in(field)
+  }
+
+  claim if succeeds and result is some(center) { @has_room(center, recipe.diameter, none) }
   claim every center: Point {
-    if @has_room(center, recipe.diameter, none) { result is not none }
+    if succeeds and @has_room(center, recipe.diameter, none) { result is not none }
   }
 
   spec costs =
@@ -388,7 +407,7 @@ export fn Oven.best_place(self, recipe: Recipe) -> Point? {
 
   // No free place has better stone, or stone that's as good and farther from the middle.
   claim every center: Point {
-    if @has_room(center, recipe.diameter, none) {
+    if succeeds and @has_room(center, recipe.diameter, none) {
       result is some(chosen)
         and Disc.at(chosen, recipe.diameter) is some(best)
         and Disc.at(center, recipe.diameter) is some(other)
@@ -396,9 +415,10 @@ export fn Oven.best_place(self, recipe: Recipe) -> Point? {
     }
   }
 
+  checked = recipe.checked() catch field { fail :bad_recipe(field) }
   obstacles = @layout.fires.map(fire => fire.place) + @pizzas.map(pizza => pizza.place)
   space = Space { floor: @layout.floor, obstacles }
-  space.best_place(recipe.diameter, recipe.ideal_floor, @stone)?.center()
+  space.best_place(checked.diameter, checked.ideal_floor, @stone)?.center()
 }
 
 // Returns the temperature of the air and the dome, in degrees Celsius.

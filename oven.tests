@@ -1,6 +1,8 @@
 import ./src/geometry { Rectangle }
-import ./src/recipe { Doneness, Limits, Topping }
-import ./src/samples { at, deck, dome, is_near, margherita }
+import ./src/input { Topping }
+import ./src/input_samples { margherita }
+import ./src/recipe { Doneness }
+import ./src/samples { at, deck, dome, is_near }
 
 fn Oven.stone_at(self, x: Int, y: Int) -> F64 {
   @floor_temperature(at(x, y)) else panic("the tests ask about points on the floor")

@@ -52,9 +52,3 @@ pub fn margherita() -> Recipe {
 pub fn wide_deck() -> Layout {
   Layout { ..deck(), floor: :rectangular(Rectangle { width: 900, depth: 640 }) }
 }
-
-// The margherita in README.md.
-pub fn quartered() -> Recipe {
-  toppings = List.filled(4, Topping { grams: 40, moisture: 65 })
-  Recipe { ..margherita(), toppings, ideal_floor: 300 }
-}

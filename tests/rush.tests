@@ -4,6 +4,7 @@
 import ../oven { Oven }
 import ../src/energy { joules_by_part }
 import ../src/geometry { Disc, Rectangle }
+import ../src/input_samples { recipe_input }
 import ../src/layout { Fire, Layout, Percent, RoomTemperature, StoneThickness, Thermostat, Watts }
 import ../src/recipe { Recipe, Topping }
 import ../src/samples { at, is_near, margherita }
@@ -59,7 +60,7 @@ fn Build.oven(self) -> Oven {
 fn act(edit oven: Oven, action: Action, frame: Size) {
   match action {
     :load(base, diameter) => {
-      recipe = Recipe { ..base, diameter }
+      recipe = recipe_input(Recipe { ..base, diameter })
       if oven.best_place(recipe) is some(center) { expect oven.load(recipe, center) succeeds }
     }
     :turn(id, degrees) => oven.turn(id, degrees) catch _ {}

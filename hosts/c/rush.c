@@ -55,9 +55,10 @@ static void open_door(Cook *cook) {
 static void start_order(Cook *cook) {
   oven_Point center = {500, 480};
   if (cook->is_veteran) {
-    oven_PointOrNone best = oven_Oven_best_place(&cook->oven, &margherita);
-    if (!best.is_some) return;
-    center = best.value;
+    oven_PointOrNoneOrRefusal best = oven_Oven_best_place(&cook->oven, &margherita);
+    require(best.kind == oven_PointOrNoneOrRefusal_ok, "use the recipe");
+    if (!best.ok.is_some) return;
+    center = best.ok.value;
   } else if (cook->loaded > cook->finished) {
     return;
   }

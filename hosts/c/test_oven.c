@@ -61,9 +61,15 @@ static void test_open_door(void) {
   oven_drop_Oven(&oven);
 }
 
+static oven_PointOrNone best_place(const oven_Oven *oven, const oven_Recipe *recipe) {
+  oven_PointOrNoneOrRefusal best = oven_Oven_best_place(oven, recipe);
+  EXPECT(best.kind == oven_PointOrNoneOrRefusal_ok);
+  return best.ok;
+}
+
 // Opens the door, and loads a pizza at the best place.
 static int64_t load_at_best(oven_Oven *oven, const oven_Recipe *recipe) {
-  oven_PointOrNone best = oven_Oven_best_place(oven, recipe);
+  oven_PointOrNone best = best_place(oven, recipe);
   EXPECT(best.is_some);
   oven_Oven_open_door(oven);
   oven_IntOrRefusal loaded = oven_Oven_load(oven, recipe, &best.value);
@@ -80,7 +86,7 @@ static void test_one_bake(void) {
   oven_IntOrRefusal second = oven_Oven_load(&oven, &margherita, &(oven_Point){150, 150});
   EXPECT(second.kind == oven_IntOrRefusal_failed);
   EXPECT(second.failed.kind == oven_Refusal_hits_pizza && second.failed.hits_pizza == id);
-  EXPECT(!oven_Oven_best_place(&oven, &margherita).is_some);
+  EXPECT(!best_place(&oven, &margherita).is_some);
 
   oven_Oven_close_door(&oven);
   for (int frame = 0; frame < 25000; frame++) oven_Oven_advance(&oven, 16);
@@ -95,23 +101,98 @@ static void test_one_bake(void) {
   oven_drop_Oven(&oven);
 }
 
-static void test_values_out_of_range(void) {
-  oven_Oven oven = build(&deck);
-  oven_Oven_open_door(&oven);
+enum { IN_RANGE = -1 };
 
-  oven_Point middle = {320, 320};
-  oven_Recipe bad[] = {margherita, margherita, margherita, margherita};
-  bad[0].diameter = 0;
-  bad[1].toppings.size = 0;
-  bad[2].base.least = 71;
-  bad[3].top.most = NAN;
-  for (size_t i = 0; i < sizeof bad / sizeof *bad; i++) {
-    EXPECT(oven_TRY(NULL, oven_Oven_best_place(&oven, &bad[i])) == oven_PANICKED);
-    EXPECT(oven_TRY(NULL, oven_Oven_load(&oven, &bad[i], &middle)) == oven_PANICKED);
+// Expects `load` and `best_place` to name that field, or to accept the recipe if it's IN_RANGE.
+static void expect_recipe(const oven_Recipe *recipe, int field, int64_t position) {
+  oven_Oven oven = build(&deck);
+  oven_PointOrNoneOrRefusal best = oven_Oven_best_place(&oven, recipe);
+  oven_Oven_open_door(&oven);
+  oven_IntOrRefusal loaded = oven_Oven_load(&oven, recipe, &(oven_Point){320, 320});
+
+  if (field == IN_RANGE) {
+    bool fits = recipe->diameter <= 640;
+    EXPECT(best.kind == oven_PointOrNoneOrRefusal_ok && best.ok.is_some == fits);
+    EXPECT(loaded.kind == (fits ? oven_IntOrRefusal_ok : oven_IntOrRefusal_failed));
+    EXPECT(fits || loaded.failed.kind == oven_Refusal_off_floor);
+  } else {
+    EXPECT(best.kind == oven_PointOrNoneOrRefusal_failed && loaded.kind == oven_IntOrRefusal_failed);
+    oven_Refusal refusals[] = {best.failed, loaded.failed};
+    for (int i = 0; i < 2; i++) {
+      oven_RecipeField named = refusals[i].bad_recipe;
+      EXPECT(refusals[i].kind == oven_Refusal_bad_recipe && named.kind == field);
+      if (field == oven_RecipeField_topping_grams) EXPECT(named.topping_grams == position);
+      if (field == oven_RecipeField_topping_moisture) EXPECT(named.topping_moisture == position);
+    }
+
+    EXPECT(load_at_best(&oven, &margherita) == 1);
   }
 
-  EXPECT(load_at_best(&oven, &margherita) == 1);
   oven_drop_Oven(&oven);
+}
+
+typedef struct {
+  int64_t *value, least, most;
+  int field;
+} Range;
+
+enum { TRIES = 6 };
+
+// Sets a field to one of the values at or beyond the ends of its range, and returns what should be
+// named.
+static int try_value(Range range, int try) {
+  int64_t above = range.most == INT64_MAX ? range.most : range.most + 1;
+  *range.value = (int64_t[TRIES]){INT64_MIN, range.least - 1, range.least, range.most, above, INT64_MAX}[try];
+  return range.least <= *range.value && *range.value <= range.most ? IN_RANGE : range.field;
+}
+
+static void test_recipe_ranges(void) {
+  oven_Recipe recipe;
+  oven_Topping toppings[33];
+  Range ranges[] = {
+    {&recipe.diameter, 100, 5000, oven_RecipeField_diameter},
+    {&recipe.thickness, 1, 100, oven_RecipeField_thickness},
+    {&toppings[31].grams, 0, INT64_MAX, oven_RecipeField_topping_grams},
+    {&toppings[31].moisture, 0, 100, oven_RecipeField_topping_moisture},
+    {&recipe.start_temperature, 0, 60, oven_RecipeField_start_temperature},
+    {&recipe.ideal_floor, 0, 1200, oven_RecipeField_ideal_floor},
+  };
+
+  for (size_t i = 0; i < sizeof ranges / sizeof *ranges; i++) {
+    for (int try = 0; try < TRIES; try++) {
+      for (int j = 0; j < 33; j++) toppings[j] = cheese[0];
+      recipe = margherita;
+      recipe.toppings = (oven_ToppingList){.data = toppings, .size = 32};
+      expect_recipe(&recipe, try_value(ranges[i], try), 31);
+    }
+  }
+
+  recipe = margherita;
+  for (size_t size = 0; size <= 33; size++) {
+    recipe.toppings = (oven_ToppingList){.data = size == 0 ? NULL : toppings, .size = size};
+    expect_recipe(&recipe, size == 0 || size == 33 ? oven_RecipeField_wedge_count : IN_RANGE, 0);
+  }
+}
+
+static void test_limits(void) {
+  oven_Limits good[] = {{0, 0}, {-0.0, 100}, {100, 100}};
+  for (size_t i = 0; i < sizeof good / sizeof *good; i++) {
+    oven_Recipe recipe = margherita;
+    recipe.base = recipe.top = good[i];
+    expect_recipe(&recipe, IN_RANGE, 0);
+  }
+
+  oven_Limits bad[] = {
+    {71, 70}, {-1e-300, 70}, {40, 100.0000001}, {NAN, 70}, {40, NAN}, {NAN, NAN}, {-INFINITY, 70}, {40, INFINITY},
+  };
+
+  for (size_t i = 0; i < sizeof bad / sizeof *bad; i++) {
+    oven_Recipe recipe = margherita;
+    recipe.top = bad[i];
+    expect_recipe(&recipe, oven_RecipeField_top_limits, 0);
+    recipe.base = bad[i];
+    expect_recipe(&recipe, oven_RecipeField_base_limits, 0);
+  }
 }
 
 static void test_bad_times(void) {
@@ -173,7 +254,7 @@ static void test_largest_oven(void) {
   }
 
   load_at_best(&oven, &recipe);
-  EXPECT(!oven_Oven_best_place(&oven, &recipe).is_some);
+  EXPECT(!best_place(&oven, &recipe).is_some);
   oven_Oven_advance(&oven, 10000);
 
   oven_PizzaReportList all = oven_Oven_all_pizzas(&oven);
@@ -201,7 +282,7 @@ static void *visit(void *argument) {
   int64_t id = load_at_best(&own, &margherita);
   for (int second = 0; second < 100; second++) {
     oven_Oven_advance(&own, 1000);
-    EXPECT(oven_Oven_best_place(self->shared, &margherita).is_some);
+    EXPECT(best_place(self->shared, &margherita).is_some);
 
     const oven_Oven *ovens[] = {self->shared, &own};
     for (int i = 0; i < 2; i++) {
@@ -243,7 +324,8 @@ int main(void) {
   test_bad_layout();
   test_open_door();
   test_one_bake();
-  test_values_out_of_range();
+  test_recipe_ranges();
+  test_limits();
   test_bad_times();
   test_longest_time();
   test_largest_oven();
