@@ -70,8 +70,8 @@ degrees Celsius. Browning runs from 0 (raw) through about 50 (golden) to 100 (ch
 gives each field's meaning and range. Free the oven, reports and maps with their `oven_drop_…`
 functions, and don't use an oven on one thread while another changes it.
 
-Any position, turn or id is safe to pass. `load` and `best_place` refuse a recipe with a value that's
-out of range. A layout with one aborts the program, unless the call is made inside `oven_TRY`.
+Any position, turn or id is safe to pass. A layout or a recipe with a value that's out of range is
+refused, and the refusal names the field.
 
 A full oven that's a meter across takes about 0.5 ms for each second of baking, and 1 ms to find a
 place. The largest, at 5 m with 2,500 pizzas of 32 wedges, takes about 60 ms, 200 ms and 30 MB.

@@ -3,8 +3,8 @@
 import ./src/baking { Contents, after_steps }
 import ./src/chamber { Chamber, step_milliseconds }
 import ./src/geometry { Disc, Length, Point, are_apart, is_within }
-import ./src/input { Recipe, RecipeField }
-import ./src/layout { BadLayout, Layout }
+import ./src/input { Layout, Recipe, RecipeField }
+import ./src/layout { BadLayout }
 import ./src/pizza { Pizza, PizzaId, PizzaReport }
 import ./src/placement { Space, is_no_worse, mismatches }
 import ./src/stone { Stone }
@@ -37,7 +37,7 @@ pub data FloorMap {
 }
 
 pub type Oven {
-  layout: Layout,
+  layout: layout.Layout,
   chamber: Chamber,
   stone: Stone,
   // In the order that they were loaded.
@@ -76,7 +76,7 @@ spec fn Oven.carries_on_from(self, earlier: Oven) -> Bool {
 }
 
 // The disc is on the floor, and in no fire.
-spec fn is_clear(place: Disc, layout: Layout) -> Bool {
+spec fn is_clear(place: Disc, layout: layout.Layout) -> Bool {
   is_within(place, layout.floor) and every fire in layout.fires { are_apart(fire.place, place) }
 }
 
@@ -141,18 +141,29 @@ spec fn Oven.steps_in(self, milliseconds: Int) -> Int {
   (@leftover_milliseconds + milliseconds) / step_milliseconds
 }
 
-// Returns an empty oven that's fully heated, with its door closed.
+// Returns an empty oven that's fully heated, with its door closed. A value that's out of range is
+// reported before any other reason.
 export fn Oven.new(layout: Layout) -> Oven fails BadLayout {
+  claim if not layout.is_in_range() { fails }
+  claim if fails problem {
+    if problem is :out_of_range(field) {
+      layout.is_first_wrong_in(field)
+    } else {
+      layout.is_in_range()
+    }
+  }
+
   claim if succeeds {
-    identical(result.layout, layout)
+    layout.is_kept_in(result.layout)
       and result.pizzas.is_empty()
       and not result.chamber.is_door_open
       and result.leftover_milliseconds == 0
   }
 
-  if layout.problem() is some(problem) { fail problem }
-  chamber = Chamber.new(layout)
-  Oven { layout, stone: Stone.new(layout, chamber), chamber }
+  checked = layout.checked() catch field { fail :out_of_range(field) }
+  if checked.problem() is some(problem) { fail problem }
+  chamber = Chamber.new(checked)
+  Oven { layout: checked, stone: Stone.new(checked, chamber), chamber }
 }
 
 export fn Oven.open_door(edit self) {

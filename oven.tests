@@ -1,8 +1,7 @@
-import ./src/geometry { Rectangle }
-import ./src/input { Topping }
-import ./src/input_samples { margherita }
+import ./src/input { Rectangle, Topping }
+import ./src/input_samples { deck, dome, margherita }
 import ./src/recipe { Doneness }
-import ./src/samples { at, deck, dome, is_near }
+import ./src/samples { at, is_near }
 
 fn Oven.stone_at(self, x: Int, y: Int) -> F64 {
   @floor_temperature(at(x, y)) else panic("the tests ask about points on the floor")

@@ -1,4 +1,5 @@
-// How an oven is built, and what that means for each point of its floor.
+// How an oven is built, and what that means for each point of its floor. input.stet says what each
+// field means.
 
 import ./geometry { Disc, Floor, Length, Point }
 
@@ -10,33 +11,37 @@ pub type StoneThickness = Int where 10 <= it <= 500
 pub type Watts = Int where 0 <= it
 pub type Percent = Int where 0 <= it <= 100
 
-// A fire or a burner that stands on the floor. No pizza can go there, and what's near it is hotter.
-pub data Fire {
-  place: Disc,
-  // How much hotter it is at the fire's edge, as a percentage of how far the oven is above the
-  // room.
-  extra_heat: Percent,
-  // How far from the fire's edge the extra heat has faded to nothing, in millimeters.
-  reach: Length,
-}
+pub data Fire { place: Disc, extra_heat: Percent, reach: Length }
 
 pub data Layout {
   floor: Floor,
-  // In millimeters. Thicker stone holds more heat.
   stone_thickness: StoneThickness,
-  // In millimeters. The door is in the middle of the front, where y is 0.
   door_width: Length,
   fires: List<Fire>,
-  // The temperature of the air and the dome when the oven is at rest, in degrees Celsius.
   thermostat: Thermostat,
-  // The power that's left for baking, beyond what keeps an empty, closed oven hot.
   spare_watts: Watts,
-  // In degrees Celsius.
   room_temperature: RoomTemperature,
 }
 
+// The first field of a layout that's out of range. A fire is named by its position in the list,
+// from 0, and all of its fields come before the next fire's.
+pub type LayoutField =
+  | floor_width
+  | floor_depth
+  | floor_diameter
+  | stone_thickness
+  | door_width
+  | fire_x(Size)
+  | fire_y(Size)
+  | fire_diameter(Size)
+  | fire_extra_heat(Size)
+  | fire_reach(Size)
+  | thermostat
+  | spare_watts
+  | room_temperature
+
 // A fire is named by its position in the layout's list.
-pub type BadLayout = door_too_wide | fire_off_floor(Size)
+pub type BadLayout = door_too_wide | fire_off_floor(Size) | out_of_range(LayoutField)
 
 // What a point on the floor faces, besides the dome.
 pub data Exposure {

@@ -47,8 +47,3 @@ pub fn margherita() -> Recipe {
     top: Limits { least: 35.0, most: 65.0 },
   }
 }
-
-// A deck of the chain's usual size.
-pub fn wide_deck() -> Layout {
-  Layout { ..deck(), floor: :rectangular(Rectangle { width: 900, depth: 640 }) }
-}

@@ -1,9 +1,9 @@
 // What a game is told when a number is out of range. hosts/c/test_oven.c tries them from C.
 
 import ../oven { Oven }
-import ../src/input { Recipe }
-import ../src/input_samples { quartered }
-import ../src/samples { at, is_near, wide_deck }
+import ../src/input { Circle, Fire, Layout, Recipe }
+import ../src/input_samples { quartered, wide_deck }
+import ../src/samples { at, is_near }
 
 test "frozen dough is refused whether or not the door is open, and uses up no id" {
   var oven = Oven.new(wide_deck())
@@ -38,6 +38,33 @@ test "no room and a bad diameter are different answers" {
   expect oven.best_place(Recipe { ..quartered(), diameter: each(5001, 99) }) fails :bad_recipe(
     :diameter
   )
+}
+
+test "a layout's first bad field is named, before a door that's too wide" {
+  fires = [(100, 300), (800, 99)].map(((x, reach)) => Fire {
+    place: Circle { x, y: 590, diameter: 100 },
+    extra_heat: 30,
+    reach,
+  })
+
+  var layout = Layout { ..wide_deck(), door_width: 1000, thermostat: 601, fires }
+  expect Oven.new(layout) fails :out_of_range(:fire_reach(1))
+  layout.fires[1].reach = 100
+  expect Oven.new(layout) fails :out_of_range(:thermostat)
+  layout.thermostat = 600
+  expect Oven.new(layout) fails :door_too_wide
+  layout.door_width = 900
+  expect Oven.new(layout) succeeds
+}
+
+test "a fire that's off the floor is only reported once every value is in range" {
+  fire = Fire { place: Circle { x: 901, y: 0, diameter: 100 }, extra_heat: 30, reach: 100 }
+  var layout = Layout { ..wide_deck(), fires: [fire, fire] }
+  expect Oven.new(layout) fails :fire_off_floor(0)
+  layout.fires[1].place.x = -1
+  expect Oven.new(layout) fails :out_of_range(:fire_x(1))
+  layout.fires[0].reach = 0
+  expect Oven.new(layout) fails :out_of_range(:fire_reach(0))
 }
 
 test "a time that's out of range is refused, and no time passes or is lost" {

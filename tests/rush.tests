@@ -3,9 +3,9 @@
 
 import ../oven { Oven }
 import ../src/energy { joules_by_part }
-import ../src/geometry { Disc, Rectangle }
+import ../src/input { Circle, Fire, Layout, Rectangle }
 import ../src/input_samples { recipe_input }
-import ../src/layout { Fire, Layout, Percent, RoomTemperature, StoneThickness, Thermostat, Watts }
+import ../src/layout { Percent, RoomTemperature, StoneThickness, Thermostat, Watts }
 import ../src/recipe { Recipe, Topping }
 import ../src/samples { at, is_near, margherita }
 import ./plain { PlainOven }
@@ -37,7 +37,7 @@ type Action =
 // The door is as wide as it can be, and the fire is set into the back wall.
 fn Build.oven(self) -> Oven {
   depth = if @is_round { @width } else { @depth }
-  place = Disc { x: @width / 2, y: depth - 1, diameter: 100 }
+  place = Circle { x: @width / 2, y: depth - 1, diameter: 100 }
   var oven = Oven.new(Layout {
     floor: if @is_round {
       :round(@width)

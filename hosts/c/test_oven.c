@@ -131,6 +131,27 @@ static void expect_recipe(const oven_Recipe *recipe, int field, int64_t position
   oven_drop_Oven(&oven);
 }
 
+// Expects `new` to name that field, or to build the oven if it's IN_RANGE.
+static void expect_layout(const oven_Layout *layout, int field, int64_t position) {
+  oven_OvenOrBadLayout built = oven_Oven_new(layout);
+  if (field == IN_RANGE) {
+    EXPECT(built.kind == oven_OvenOrBadLayout_ok);
+    oven_drop_Oven(&built.ok);
+    return;
+  }
+
+  EXPECT(built.kind == oven_OvenOrBadLayout_failed && built.failed.kind == oven_BadLayout_out_of_range);
+  oven_LayoutField named = built.failed.out_of_range;
+  EXPECT(named.kind == field);
+  switch (named.kind) {
+    case oven_LayoutField_fire_x: EXPECT(named.fire_x == position); break;
+    case oven_LayoutField_fire_y: EXPECT(named.fire_y == position); break;
+    case oven_LayoutField_fire_diameter: EXPECT(named.fire_diameter == position); break;
+    case oven_LayoutField_fire_extra_heat: EXPECT(named.fire_extra_heat == position); break;
+    case oven_LayoutField_fire_reach: EXPECT(named.fire_reach == position); break;
+  }
+}
+
 typedef struct {
   int64_t *value, least, most;
   int field;
@@ -171,6 +192,44 @@ static void test_recipe_ranges(void) {
   for (size_t size = 0; size <= 33; size++) {
     recipe.toppings = (oven_ToppingList){.data = size == 0 ? NULL : toppings, .size = size};
     expect_recipe(&recipe, size == 0 || size == 33 ? oven_RecipeField_wedge_count : IN_RANGE, 0);
+  }
+}
+
+// The largest floor has room for any door or fire that's in range, and the narrowest door fits any
+// floor. The round floor is tried without the fires.
+static void test_layout_ranges(void) {
+  oven_Layout layout;
+  oven_Fire fires[3];
+  Range ranges[] = {
+    {&layout.floor.rectangular.width, 100, 5000, oven_LayoutField_floor_width},
+    {&layout.floor.rectangular.depth, 100, 5000, oven_LayoutField_floor_depth},
+    {&layout.floor.round, 100, 5000, oven_LayoutField_floor_diameter},
+    {&layout.stone_thickness, 10, 500, oven_LayoutField_stone_thickness},
+    {&layout.door_width, 100, 5000, oven_LayoutField_door_width},
+    {&fires[2].place.x, 0, 5000, oven_LayoutField_fire_x},
+    {&fires[2].place.y, 0, 5000, oven_LayoutField_fire_y},
+    {&fires[2].place.diameter, 100, 5000, oven_LayoutField_fire_diameter},
+    {&fires[2].extra_heat, 0, 100, oven_LayoutField_fire_extra_heat},
+    {&fires[2].reach, 100, 5000, oven_LayoutField_fire_reach},
+    {&layout.thermostat, 100, 600, oven_LayoutField_thermostat},
+    {&layout.spare_watts, 0, INT64_MAX, oven_LayoutField_spare_watts},
+    {&layout.room_temperature, 0, 60, oven_LayoutField_room_temperature},
+  };
+
+  for (size_t i = 0; i < sizeof ranges / sizeof *ranges; i++) {
+    for (int try = 0; try < TRIES; try++) {
+      for (int j = 0; j < 3; j++) fires[j] = (oven_Fire){{50, 50, 100}, 30, 300};
+      layout = deck;
+      layout.floor.rectangular = (oven_Rectangle){5000, 5000};
+      layout.door_width = 100;
+      if (ranges[i].field == oven_LayoutField_floor_diameter) {
+        layout.floor.kind = oven_Floor_round;
+      } else {
+        layout.fires = (oven_FireList){.data = fires, .size = 3};
+      }
+
+      expect_layout(&layout, try_value(ranges[i], try), 2);
+    }
   }
 }
 
@@ -325,6 +384,7 @@ int main(void) {
   test_open_door();
   test_one_bake();
   test_recipe_ranges();
+  test_layout_ranges();
   test_limits();
   test_bad_times();
   test_longest_time();
