@@ -2,6 +2,7 @@ import random
 import ./chamber { Chamber }
 import ./geometry { Rectangle }
 import ./layout { Fire, Layout }
+import ./recipe { IdealFloor }
 import ./samples { deck }
 
 // These are slow, plain versions of the rules, which share nothing with the search.
@@ -21,11 +22,11 @@ fn is_plainly_free(space: Space, x: Int, y: Int, diameter: Int) -> Bool {
   })
 }
 
-fn plain_mismatch(stone: Stone, tile: Int, diameter: Int, ideal: Int) -> Int {
+fn plain_mismatch(temperatures: [F64], columns: Int, tile: Int, diameter: Int, ideal: Int) -> Int {
   var sum = 0.0, count = 0.0
-  for other, temperature in stone.temperatures() {
-    across = F64(other % stone.columns - tile % stone.columns)
-    down = F64(other / stone.columns - tile / stone.columns)
+  for other, temperature in temperatures {
+    across = F64(other % columns - tile % columns)
+    down = F64(other / columns - tile / columns)
     if 20.0 * distance(across, down) <= F64(diameter) / 2.0 {
       sum += (temperature.round() - F64(ideal)).powi(2)
       count += 1.0
@@ -56,22 +57,78 @@ test "the search agrees with trying every point" (seed: u32, is_round: Bool) {
   // leave nothing else.
   extra_heat = each(0, 1, 50)
   fires = List.filled_by(2, _ => Fire { place: random_disc(edit rng), extra_heat, reach: 150 })
-  layout = Layout { ..deck(), floor, fires }
-  stone = Stone.new(layout, Chamber.new(layout))
-  costs =
-    List.filled_by(stone.columns * stone.rows, tile => plain_mismatch(stone, tile, diameter, ideal))
+  expect_plain_best(space, fires, diameter, ideal)
+}
 
+test "the search agrees with trying every point, on a floor of the usual size" {
+  var rng = random.new(each(0..3))
+  sides = Rectangle { width: 900 + rng.below(300), depth: 640 + rng.below(300) }
+  floor: Floor = if each(false, true) { :round(sides.width) } else { :rectangular(sides) }
+  obstacles = [Disc { x: 150 + rng.below(600), y: 150, diameter: 300 }]
+
+  // With no extra heat, the ties between the back corners go to the left.
+  place = Disc { x: rng.below(sides.width), y: sides.depth, diameter: 200 }
+  fire = Fire { place, extra_heat: each(0, 40), reach: 900 }
+  (diameter, ideal) = (300 + rng.below(201), 300 + rng.below(100))
+  expect_plain_best(Space { floor, obstacles }, [fire], diameter, ideal)
+}
+
+fn expect_plain_best(space: Space, fires: List<Fire>, diameter: Length, ideal: Int) {
+  layout = Layout { ..deck(), floor: space.floor, fires }
+  stone = Stone.new(layout, Chamber.new(layout))
+  temperatures = stone.temperatures()
+  costs = List.filled_by(
+    temperatures.size,
+    tile => plain_mismatch(temperatures, stone.columns, tile, diameter, ideal),
+  )
+
+  sides = space.floor.bounds()
   var free = List<Disc>()
-  for y in 0..300 {
-    for x in 0..300 {
+  for y in 0..=sides.depth {
+    for x in 0..=sides.width {
       if is_plainly_free(space, x, y, diameter) { free.push(Disc { x, y, diameter }) }
     }
   }
 
   best = free.min_by(place => {
     cost = costs[place.y / 20 * stone.columns + place.x / 20]
-    (cost, plain_rank(floor.bounds(), place.x, place.y))
+    (cost, plain_rank(sides, place.x, place.y))
   })
 
   expect space.best_place(diameter, ideal, stone) == best
+}
+
+// Each tile has a temperature of its own, from ice to the hottest fire, so none can be left out
+// unnoticed. The plain score is slow, so it's worked out for the corners and a few other tiles.
+fn expect_plain_scores(seed: u32, columns: Size, rows: Size, diameter: Length, ideal: IdealFloor) {
+  var rng = random.new(seed)
+  temperatures = List.filled_by(columns * rows, _ => 1200.0 * rng.float())
+  costs = mismatches(temperatures, columns, diameter, ideal)
+
+  var tiles: List<Int> = [0, columns - 1, costs.size - columns, costs.size - 1]
+  tiles.push(rows / 2 * columns + columns / 2)
+  for _ in 0..5 { tiles.push(rng.below(costs.size)) }
+  for tile in tiles {
+    expect costs[tile] == plain_mismatch(temperatures, columns, tile, diameter, ideal)
+  }
+}
+
+type Tiles = Int where 5 <= it <= 75
+
+test "a score counts all the stone under the pizza, against any ideal" (
+  seed: u32,
+  columns: Tiles,
+  rows: Tiles,
+  diameter: Length,
+  ideal: IdealFloor,
+) {
+  expect_plain_scores(seed, columns, rows, diameter, ideal)
+}
+
+test "the score of each usual pizza counts all the stone under it" {
+  expect_plain_scores(1, 55, 45, diameter: 300 + 10 * each(0..=20), ideal: each(0, 230, 420, 1200))
+}
+
+test "a score on the largest floor counts all the stone under the pizza" {
+  expect_plain_scores(1, 250, 250, diameter: each(100, 5000), ideal: 300)
 }
