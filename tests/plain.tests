@@ -4,9 +4,8 @@
 
 import math { pi, tau }
 import ../oven { Oven }
-import ../src/layout { Layout }
+import ../src/input { Layout, Recipe }
 import ../src/pizza { PizzaReport }
-import ../src/recipe { Recipe }
 import ../src/samples { at, is_near }
 
 const rounding = 1e-6

@@ -35,10 +35,10 @@ type Action =
   | wait(Milliseconds, Bool)
 
 // The door is as wide as it can be, and the fire is set into the back wall.
-fn Build.oven(self) -> Oven {
+fn Build.layout(self) -> Layout {
   depth = if @is_round { @width } else { @depth }
   place = Circle { x: @width / 2, y: depth - 1, diameter: 100 }
-  var oven = Oven.new(Layout {
+  Layout {
     floor: if @is_round {
       :round(@width)
     } else {
@@ -50,8 +50,11 @@ fn Build.oven(self) -> Oven {
     thermostat: @thermostat,
     spare_watts: @spare_watts,
     room_temperature: @room_temperature,
-  })
+  }
+}
 
+fn Build.oven(self) -> Oven {
+  var oven = Oven.new(@layout())
   oven.open_door()
   oven
 }
@@ -136,12 +139,12 @@ test "with the burner off and the door closed, the oven loses just what its pizz
 // Plays a rush in the oven and in its plain version, and compares them after each action.
 fn compare_with_plain(build: Build, actions: [Action]) -> Oven {
   var oven = build.oven()
-  var plain = PlainOven.new(oven.layout)
+  var plain = PlainOven.new(build.layout())
   for action in actions {
     id = oven.next_id
     act(edit oven, action, frame: 16)
     if action is :load(base, diameter) and oven.pizza(id) is not none {
-      plain.load(id, Recipe { ..base, diameter })
+      plain.load(id, recipe_input(Recipe { ..base, diameter }))
     }
 
     if action is :wait(milliseconds, is_closed) {
