@@ -1,7 +1,7 @@
 // What a game is told when a number is out of range. hosts/c/test_oven.c tries them from C.
 
 import ../oven { Oven }
-import ../src/input { Circle, Fire, Layout, Recipe }
+import ../src/input { Circle, Fire, Layout, Recipe, Rectangle, Topping }
 import ../src/input_samples { quartered, wide_deck }
 import ../src/samples { at, is_near }
 
@@ -88,4 +88,34 @@ test "a time that's out of range is refused, and no time passes or is lost" {
   for wedge in pizza.wedges {
     expect is_near(wedge.base, 41.55, 0.005) and is_near(wedge.top, 57.89, 0.005)
   }
+
+  oven.advance(3_600_000)
+  expect oven.pizza(id)?.doneness == :burnt
+}
+
+// If the heat ran away, the search for a place would panic. A small oven has little air to steady
+// it, and this one only just has room for a pizza beside its fire.
+test "values at the ends of their ranges bake for the longest time without a panic" {
+  (thermostat, room_temperature) = each((600, 0), (100, 60))
+  var oven = Oven.new(Layout {
+    floor: :rectangular(Rectangle { width: 121, depth: 121 }),
+    stone_thickness: 10,
+    door_width: 121,
+    fires: [Fire { place: Circle { x: 121, y: 121, diameter: 100 }, extra_heat: 100, reach: 5000 }],
+    thermostat,
+    spare_watts: each(0, Int.max_value()),
+    room_temperature,
+  })
+
+  toppings = [Topping { grams: each(0, Int.max_value()), moisture: each(0, 100) }]
+  recipe = Recipe { ..quartered(), diameter: 100, thickness: 1, toppings, start_temperature: 0 }
+  oven.open_door()
+  id = oven.load(recipe, at(50, 50))
+  oven.close_door()
+  oven.advance(3_600_000)
+  oven.open_door()
+  _ = oven.take_out(id)
+
+  expect oven.floor_map().temperatures.all(temperature => 0.0 <= temperature <= 1200.0)
+  expect oven.best_place(Recipe { ..recipe, ideal_floor: 1200 }) == at(50, 50)
 }

@@ -270,7 +270,6 @@ static void test_bad_times(void) {
   oven_drop_Oven(&oven);
 }
 
-// This is here since an hour of baking is too slow for Stet's tests, which aren't optimized.
 static void test_longest_time(void) {
   oven_Layout layout = deck;
   layout.floor.rectangular.width = 900;
