@@ -144,7 +144,7 @@ spec fn Oven.steps_in(self, milliseconds: Int) -> Int {
 // Returns an empty oven that's fully heated, with its door closed. A value that's out of range is
 // reported before any other reason.
 export fn Oven.new(layout: Layout) -> Oven fails BadLayout {
-  claim if not layout.is_in_range() { fails }
+  claim succeeds == (layout.is_in_range() and layout.fits_together())
   claim if fails problem {
     if problem is :out_of_range(field) {
       layout.is_first_wrong_in(field)

@@ -101,6 +101,18 @@ pub spec fn Layout.is_first_wrong_in(self, field: LayoutField) -> Bool {
   }
 }
 
+// The door is no wider than the floor, and each fire's center is on it.
+pub spec fn Layout.fits_together(self) -> Bool {
+  match @floor {
+    :rectangular(sides) => @door_width <= sides.width
+      and every fire in @fires { fire.place.x <= sides.width and fire.place.y <= sides.depth }
+    :round(across) => @door_width <= across and every fire in @fires {
+      (dx, dy) = (2 * fire.place.x - across, 2 * fire.place.y - across)
+      dx * dx + dy * dy <= across * across
+    }
+  }
+}
+
 // No value has been adjusted.
 pub spec fn Layout.is_kept_in(self, kept: layout.Layout) -> Bool {
   @floor.is_kept_in(kept.floor)
