@@ -70,12 +70,29 @@ degrees Celsius. Browning runs from 0 (raw) through about 50 (golden) to 100 (ch
 gives each field's meaning and range. Free the oven, reports and maps with their `oven_drop_…`
 functions, and don't use an oven on one thread while another changes it.
 
-Any position, turn or id is safe to pass. A layout or a recipe with a value that's out of range is
-refused, and the refusal names the field.
+A wedge browns evenly, by the average of its heat, so use eight wedges or more beside a fire. With
+fewer, a pizza can be called ready when its fire side would have burnt.
 
 A full oven that's a meter across takes about 0.5 ms for each second of baking, and 1 ms to find a
 place. The largest, at 5 m with 2,500 pizzas of 32 wedges, takes about 60 ms, 200 ms and 30 MB.
 Give `advance` the time since the last call, and make a wait of over an hour from several calls.
+In the largest oven, an hour takes nearly four minutes.
+
+## Bad values
+Any number is safe to pass, with no need for `oven_TRY`. One that's out of its range is refused before
+any other reason is looked for, and nothing changes.
+
+| Call | `failed.kind` | The field |
+|-|-|-|
+| `new` | `oven_BadLayout_out_of_range` | `failed.out_of_range.kind`, an `oven_LayoutField_…` |
+| `load`, `best_place` | `oven_Refusal_bad_recipe` | `failed.bad_recipe.kind`, an `oven_RecipeField_…` |
+| `advance` | `oven_Refusal_bad_milliseconds` | |
+
+A field of a fire or a topping comes with its position in the list, from 0, as in
+`failed.bad_recipe.topping_moisture`. Of several bad fields, the first in oven.h's order is named.
+`best_place` has three answers, as the example shows: a bad recipe, no room, or a place.
+
+Good pointers, true list sizes and a known kind of floor are still your duty.
 
 ## How sure it is
 **Proved,** for every call that returns:
@@ -84,8 +101,13 @@ Give `advance` the time since the last call, and make a wait of over an hour fro
 - A pizza is called ready exactly when every wedge is within the recipe's limits for both base and
   top, and burnt exactly when a base or a top is over its limit. Each wedge's base and top are
   reported with their true browning, and judged by the same limits.
-- With the door open, a pizza can be loaded at or moved to any free place, and any pizza in the oven
-  can be turned or taken out.
+- A layout, a recipe or a time is refused as out of range exactly when it is, before any other
+  reason. The field that's named really is wrong, and is the first that is. No value is adjusted, and
+  checking a layout or a recipe never panics.
+- A layout that's in range is built exactly when its door is no wider than the floor and each fire's
+  center is on the floor.
+- With the door open, a pizza whose recipe is in range can be loaded at any free place. Any pizza in
+  the oven can be moved to a free place, turned or taken out.
 - A refused action changes nothing. If a pizza can't be loaded, or one in the oven can't be moved,
   the reason that's given is true.
 - A pizza goes in with no browning, at an angle of 0, and with an id that its oven has never used.
@@ -94,8 +116,10 @@ Give `advance` the time since the last call, and make a wait of over an hour fro
 - Handling a pizza leaves the other pizzas, the stone, the air, the door and the time as they were.
   Opening or closing the door changes only the door.
 - The frame rate makes no difference. `advance` runs one step of baking for each 100 ms, and keeps
-  the rest for the next call, so two calls leave exactly the same oven as one for their total.
-- The best place is free, and there is one whenever the pizza fits anywhere.
+  the rest for the next call, so two calls leave exactly the same oven as one for their total, or
+  as any other two with that total.
+- The best place is free, and there is one whenever the recipe is in range and the pizza fits
+  anywhere. A bad recipe is never told that there's no room.
 - No free place has a better score for its stone than the best place. Of those with the same score,
   none is farther from the floor's middle.
 
@@ -108,14 +132,17 @@ The one from `stet build` lists them all as not proved, since that command doesn
 **Only tested:**
 - All that a step of baking does: cold spots and their recovery, the stone's thickness, fires, the
   door, boiling and the pace of browning. The same goes for the temperatures and water that are
-  reported. These are compared with a slow, plain version in tests/plain.tests, on floors of up to
-  400 mm. That has the same physics, and the constants in both are plausible, and not measured.
+  reported. These are compared with a slow, plain version in tests/plain.tests, on small floors, on
+  ones of a meter or so with wide doors and pizzas of 300 to 500 mm, and for a second on the largest.
+  That has the same physics, and the constants in both are plausible, and not measured.
+- That values that are in range never cause a panic while building, loading, baking or finding a
+  place.
 - That the stone that's looked up for a wedge is really under it, and is what heats it.
 - That a closed oven with no burner neither makes nor loses heat.
-- That a place's score says how close its stone is to the recipe's ideal. It's worked out on 20 mm
-  tiles, so the best place can reach a little way onto a cold spot.
-- Which layouts are refused, and which reason is given when a turn or a take-out is refused or an id
-  is unknown.
-- From C: the largest oven, values that are out of range, leaks, and threads that read one oven.
+- That a place's score says how close all the stone under the pizza is to the recipe's ideal.
+  It's worked out on 20 mm tiles, so the best place can reach a little way onto a cold spot.
+- Which reason is given when a layout that's in range is refused, when a turn or a take-out is
+  refused, or when an id is unknown.
+- From C: the largest oven, both ends of each range, leaks, and threads that read one oven.
 
-**Checked at run time:** the ranges of what C passes in, and the library's own indexes and sums.
+**Checked at run time:** the kind of floor that C passes in, and the library's own indexes and sums.
