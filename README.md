@@ -79,8 +79,8 @@ Give `advance` the time since the last call, and make a wait of over an hour fro
 In the largest oven, an hour takes nearly four minutes.
 
 ## Bad values
-Any number is safe to pass, with no need for `oven_TRY`. One that's out of its range is refused before
-any other reason is looked for, and nothing changes.
+Any number is safe to pass, with no need for `oven_TRY`. One that's out of its range is refused
+before any other reason is looked for, and nothing changes.
 
 | Call | `failed.kind` | The field |
 |-|-|-|
@@ -119,7 +119,7 @@ Good pointers, true list sizes and a known kind of floor are still your duty.
   the rest for the next call, so two calls leave exactly the same oven as one for their total, or
   as any other two with that total.
 - The best place is free, and there is one whenever the recipe is in range and the pizza fits
-  anywhere. A bad recipe is never told that there's no room.
+  anywhere. A bad recipe is always refused, and never answered with no room.
 - No free place has a better score for its stone than the best place. Of those with the same score,
   none is farther from the floor's middle.
 
