@@ -15,12 +15,19 @@ None.
    has had time to recover. Heat only moves as time passes, so no action gives any back.
 7. The same actions at the same times bake the same pizzas, whatever the game's frame rate, and no
    action loses time.
-8. No number in a layout, a recipe or a time aborts the game. It's refused exactly when it's out of
-   range, the field that's named really is wrong, and the refusal changes nothing.
+8. No number in a layout, a recipe, a time or a dial's setting aborts the game. It's refused exactly
+   when it's out of range, the field or dial that's named really is wrong, and the refusal changes
+   nothing.
 9. I'm never told that there's no room when the trouble is my recipe.
 10. The best place is judged by all the stone under the pizza, against the recipe's own ideal.
 11. A topping is spread over its wedge's true area.
 12. A wider door loses more heat.
+13. The floor burner's meter is the heat that the stone really got from it, apart from rounding.
+    That's never more than its watts allow in the time that has passed, and it never cools any stone
+    or heats it past the floor dial.
+14. Setting a dial changes no temperature and no pizza. Heat only follows as time passes.
+15. An oven with no floor burner, whose top dial is left alone, gives the answers that it gave before
+    there were dials, as quickly.
 
 ## Other rules
 - No value is adjusted to fit its range. One that's out of range is reported before any other reason,
@@ -43,8 +50,17 @@ None.
   may have just one, and can then be ready where the same pizza in eight would be burnt.
 - Browning stops at 100, so a recipe that allows 100 never burns.
 - Baking advances in steps of 100 ms. Time that's left over is kept for the next call. Each step goes
-  by the door and the pizzas as they are at its end, so a door that's opened and shut between two
-  steps costs no heat.
+  by the door, the dials and the pizzas as they are at its end, so a door that's opened and shut
+  between two steps costs no heat.
+- The floor burner heats the stone's body, and the heat reaches the surface from there. Its watts are
+  shared evenly over all that the floor map covers, under pizzas and fires too. A part whose body is
+  below the floor dial gets its share, or as much as brings it to the dial. No part gets another's.
+- A new oven's temperatures don't depend on the floor dial.
+- The spare watts heat only the air. Below the top dial, it rises only as they allow.
+- Above the top dial, the top burner is off, and the walls take 15 W from the air for each square
+  meter of floor and each degree that it's above the room. At the dial, the burner holds the air there
+  if it can, but a floor that gives more than the walls lose pushes the air above it.
+- A fire's extra heat follows the air, and not the top dial.
 - The best place is the free one whose stone is closest all over to the recipe's ideal temperature,
   and not the hottest. A tie goes to the place that's farthest from the floor's middle, to the
   millimeter, and then to the back and to the left.
@@ -54,6 +70,7 @@ None.
   five or more across it may waste room.
 - Where two fires reach, only the stronger counts. A fire may be set into a wall, as long as its
   center is on the floor.
-- A round oven holds as much heat as the square around it, and its floor map covers that square.
+- A round oven holds and loses as much heat as the square around it, and its floor map covers that
+  square.
 - The door is in the middle of the front, and no wider than the floor.
 - The dough is 40% water, and nothing goes in frozen.
