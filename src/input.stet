@@ -4,7 +4,9 @@
 // gives each range from the comments.
 
 import ./geometry { Coordinate, Disc, Length }
-import ./layout { LayoutField, Percent, RoomTemperature, StoneThickness, Thermostat, Watts }
+import ./layout {
+  FloorDial, LayoutField, Percent, RoomTemperature, StoneThickness, Thermostat, Watts,
+}
 import ./recipe { Browning, DoughThickness, Grams, IdealFloor, max_wedges }
 
 pub data Rectangle {
@@ -51,6 +53,10 @@ pub data Layout {
   spare_watts: Int,
   // 0 to 60 degrees Celsius.
   room_temperature: Int,
+  // 0 or more. The power of the burner under the stone. With 0, there's no such burner.
+  floor_watts: Int,
+  // 0 to 600 degrees Celsius. The floor burner heats the stone's body up to this.
+  floor_dial: Int,
 }
 
 // The ranges are spelled out here and for a recipe, so that a slip in a type can't change the
@@ -70,6 +76,8 @@ spec fn Layout.is_wrong_in(self, field: LayoutField) -> Bool {
     :thermostat => not (100 <= @thermostat <= 600)
     :spare_watts => @spare_watts < 0
     :room_temperature => not (0 <= @room_temperature <= 60)
+    :floor_watts => @floor_watts < 0
+    :floor_dial => not (0 <= @floor_dial <= 600)
   }
 }
 
@@ -88,6 +96,8 @@ spec fn order_in_layout(field: LayoutField) -> (Int, Int, Int) {
     :thermostat => (4, 0, 0)
     :spare_watts => (5, 0, 0)
     :room_temperature => (6, 0, 0)
+    :floor_watts => (7, 0, 0)
+    :floor_dial => (8, 0, 0)
   }
 }
 
@@ -123,6 +133,8 @@ pub spec fn Layout.is_kept_in(self, kept: layout.Layout) -> Bool {
     and kept.thermostat == @thermostat
     and kept.spare_watts == @spare_watts
     and kept.room_temperature == @room_temperature
+    and kept.floor_watts == @floor_watts
+    and kept.floor_dial == @floor_dial
 }
 
 spec fn Floor.is_kept_in(self, kept: geometry.Floor) -> Bool {
@@ -157,6 +169,8 @@ pub fn Layout.checked(self) -> layout.Layout fails LayoutField {
   thermostat = Thermostat.of(@thermostat) else fail :thermostat
   spare_watts = Watts.of(@spare_watts) else fail :spare_watts
   room_temperature = RoomTemperature.of(@room_temperature) else fail :room_temperature
+  floor_watts = Watts.of(@floor_watts) else fail :floor_watts
+  floor_dial = FloorDial.of(@floor_dial) else fail :floor_dial
   layout.Layout {
     floor,
     stone_thickness,
@@ -165,6 +179,8 @@ pub fn Layout.checked(self) -> layout.Layout fails LayoutField {
     thermostat,
     spare_watts,
     room_temperature,
+    floor_watts,
+    floor_dial,
   }
 }
 

@@ -13,6 +13,11 @@ pub fn wide_deck() -> Layout {
   Layout { ..deck(), floor: :rectangular(Rectangle { width: 900, depth: 640 }) }
 }
 
+// The same, with a floor burner.
+pub fn heated_deck(floor_dial: Int) -> Layout {
+  Layout { ..wide_deck(), floor_watts: 3000, floor_dial }
+}
+
 pub fn margherita() -> Recipe { recipe_input(samples.margherita()) }
 
 // The margherita in README.md.
@@ -37,6 +42,8 @@ fn layout_input(checked: layout.Layout) -> Layout {
     thermostat: checked.thermostat,
     spare_watts: checked.spare_watts,
     room_temperature: checked.room_temperature,
+    floor_watts: checked.floor_watts,
+    floor_dial: checked.floor_dial,
   }
 }
 

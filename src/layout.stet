@@ -5,6 +5,7 @@ import ./geometry { Disc, Floor, Length, Point }
 
 // These are in degrees Celsius.
 pub type Thermostat = Int where 100 <= it <= 600
+pub type FloorDial = Int where 0 <= it <= 600
 pub type RoomTemperature = Int where 0 <= it <= 60
 
 pub type StoneThickness = Int where 10 <= it <= 500
@@ -21,6 +22,8 @@ pub data Layout {
   thermostat: Thermostat,
   spare_watts: Watts,
   room_temperature: RoomTemperature,
+  floor_watts: Watts,
+  floor_dial: FloorDial,
 }
 
 // The first field of a layout that's out of range. A fire is named by its position in the list,
@@ -39,6 +42,8 @@ pub type LayoutField =
   | thermostat
   | spare_watts
   | room_temperature
+  | floor_watts
+  | floor_dial
 
 // A fire is named by its position in the layout's list.
 pub type BadLayout = door_too_wide | fire_off_floor(Size) | out_of_range(LayoutField)

@@ -43,6 +43,8 @@ test "the thinnest bare pizza heats up steadily beside the hottest fire" {
     thermostat: 600,
     spare_watts: Int.max_value(),
     room_temperature: 0,
+    floor_watts: 0,
+    floor_dial: 0,
   }
 
   toppings = [Topping { grams: 0, moisture: 0 }]

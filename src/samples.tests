@@ -20,6 +20,8 @@ pub fn deck() -> Layout {
     thermostat: 300,
     spare_watts: 3000,
     room_temperature: 20,
+    floor_watts: 0,
+    floor_dial: 0,
   }
 }
 
@@ -33,6 +35,8 @@ pub fn dome() -> Layout {
     thermostat: 400,
     spare_watts: 5000,
     room_temperature: 20,
+    floor_watts: 0,
+    floor_dial: 0,
   }
 }
 

@@ -42,6 +42,8 @@ door_width; 100 to 5000
 thermostat; 100 to 600
 spare_watts; 0 or more
 room_temperature; 0 to 60
+floor_watts; 0 or more
+floor_dial; 0 to 600
 grams; 0 or more
 moisture; 0 to 100
 least; 0 to 100

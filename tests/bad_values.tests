@@ -2,7 +2,7 @@
 
 import ../oven { Oven }
 import ../src/input { Circle, Fire, Layout, Recipe, Rectangle, Topping }
-import ../src/input_samples { quartered, wide_deck }
+import ../src/input_samples { heated_deck, quartered, wide_deck }
 import ../src/samples { at, is_near }
 
 test "frozen dough is refused whether or not the door is open, and uses up no id" {
@@ -57,6 +57,17 @@ test "a layout's first bad field is named, before a door that's too wide" {
   expect Oven.new(layout) succeeds
 }
 
+test "the floor burner's fields are named after the others, and before a door that's too wide" {
+  var layout = Layout { ..heated_deck(601), room_temperature: 61, floor_watts: -1 }
+  expect Oven.new(layout) fails :out_of_range(:room_temperature)
+  layout.room_temperature = 20
+  expect Oven.new(layout) fails :out_of_range(:floor_watts)
+  layout.floor_watts = 0
+  expect Oven.new(Layout { ..layout, door_width: each(400, 1000) }) fails :out_of_range(:floor_dial)
+  layout.floor_dial = 600
+  expect Oven.new(layout) succeeds
+}
+
 test "a fire that's off the floor is only reported once every value is in range" {
   fire = Fire { place: Circle { x: 901, y: 0, diameter: 100 }, extra_heat: 30, reach: 100 }
   var layout = Layout { ..wide_deck(), fires: [fire, fire] }
@@ -105,6 +116,8 @@ test "values at the ends of their ranges bake for the longest time without a pan
     thermostat,
     spare_watts: each(0, Int.max_value()),
     room_temperature,
+    floor_watts: 0,
+    floor_dial: 0,
   })
 
   toppings = [Topping { grams: each(0, Int.max_value()), moisture: each(0, 100) }]

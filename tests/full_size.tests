@@ -106,6 +106,8 @@ fn usual_layout(edit rng: random.Rng, is_round: Bool) -> Layout {
     thermostat: between(edit rng, 250, 600),
     spare_watts: between(edit rng, 0, 12_000),
     room_temperature: between(edit rng, 0, 60),
+    floor_watts: 0,
+    floor_dial: 0,
   }
 }
 
@@ -168,6 +170,8 @@ test "the heat agrees with a plain version when everything is as large as it can
     thermostat: 600,
     spare_watts: 100_000,
     room_temperature: 60,
+    floor_watts: 0,
+    floor_dial: 0,
   })
 
   toppings = List.filled_by(32, wedge => Topping { grams: 200 * wedge, moisture: 100 - wedge })

@@ -50,6 +50,8 @@ fn Build.layout(self) -> Layout {
     thermostat: @thermostat,
     spare_watts: @spare_watts,
     room_temperature: @room_temperature,
+    floor_watts: 0,
+    floor_dial: 0,
   }
 }
 

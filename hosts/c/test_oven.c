@@ -214,6 +214,8 @@ static void test_layout_ranges(void) {
     {&layout.thermostat, 100, 600, oven_LayoutField_thermostat},
     {&layout.spare_watts, 0, INT64_MAX, oven_LayoutField_spare_watts},
     {&layout.room_temperature, 0, 60, oven_LayoutField_room_temperature},
+    {&layout.floor_watts, 0, INT64_MAX, oven_LayoutField_floor_watts},
+    {&layout.floor_dial, 0, 600, oven_LayoutField_floor_dial},
   };
 
   for (size_t i = 0; i < sizeof ranges / sizeof *ranges; i++) {
