@@ -4,7 +4,7 @@ import ./src/baking { Contents, after_steps }
 import ./src/chamber { Chamber, step_milliseconds }
 import ./src/geometry { Disc, Length, Point, are_apart, is_within }
 import ./src/input { Layout, Recipe, RecipeField }
-import ./src/layout { BadLayout }
+import ./src/layout { BadLayout, TopDial }
 import ./src/pizza { Pizza, PizzaId, PizzaReport }
 import ./src/placement { Space, is_no_worse, mismatches }
 import ./src/stone { Stone }
@@ -27,6 +27,7 @@ pub type Refusal =
   | hits_pizza(PizzaId)
   | bad_recipe(RecipeField)
   | bad_milliseconds
+  | bad_top_dial
 
 // The stone's surface, as square tiles that cover the floor's bounding rectangle.
 pub data FloorMap {
@@ -98,7 +99,7 @@ spec fn Oven.is_fair(
   place = Disc.at(center, diameter)
   match refusal {
     :door_closed => not @chamber.is_door_open
-    :no_such_pizza | :bad_recipe(_) | :bad_milliseconds => false
+    :no_such_pizza | :bad_recipe(_) | :bad_milliseconds | :bad_top_dial => false
     :off_floor => not (place is some(disc) and is_within(disc, @layout.floor))
     :hits_fire(index) => place is some(disc)
       and @layout.fires.get(index) is some(fire)
@@ -158,6 +159,7 @@ export fn Oven.new(layout: Layout) -> Oven fails BadLayout {
       and result.pizzas.is_empty()
       and not result.chamber.is_door_open
       and result.leftover_milliseconds == 0
+      and result.top_dial() == layout.thermostat
   }
 
   checked = layout.checked() catch field { fail :out_of_range(field) }
@@ -182,6 +184,23 @@ export fn Oven.close_door(edit self) {
   claim not @chamber.is_door_open and @differs_only_in_door(old self)
 
   @chamber.is_door_open = false
+}
+
+// Sets the top dial to 100 to 600 degrees Celsius, and refuses any other number. The door may be
+// open or shut. Heat only follows as time passes.
+export fn Oven.set_top_dial(edit self, degrees: Int) fails Refusal {
+  // Browning never reverses.
+  claim @carries_on_from(old self)
+
+  claim succeeds == (100 <= degrees <= 600)
+  claim if fails refusal { refusal is :bad_top_dial and identical(self, old self) }
+  claim if succeeds { @top_dial() == degrees }
+
+  // No temperature and no pizza changes, and nor does anything else.
+  claim identical(self, Oven { ..old self, chamber: @chamber })
+    and @chamber.differs_only_in_dial(old @chamber)
+
+  @chamber.top_dial = TopDial.of(degrees) else fail :bad_top_dial
 }
 
 // Puts a raw pizza on the stone, at an angle of 0. A bad recipe is reported before any other
@@ -313,6 +332,7 @@ export fn Oven.advance(edit self, milliseconds: Int) fails Refusal {
   }
 
   claim @next_id == old @next_id and @chamber.is_door_open == old @chamber.is_door_open
+  claim @top_dial() == (old self).top_dial()
   claim @pizzas.size == old @pizzas.size
   claim every i, before in old @pizzas {
     @pizzas[i].id == before.id
@@ -431,6 +451,9 @@ export fn Oven.best_place(self, recipe: Recipe) -> Point? fails Refusal {
   space = Space { floor: @layout.floor, obstacles }
   space.best_place(checked.diameter, checked.ideal_floor, @stone)?.center()
 }
+
+// Returns the top dial's setting, in degrees Celsius.
+export fn Oven.top_dial(self) -> Int { @chamber.top_dial }
 
 // Returns the temperature of the air and the dome, in degrees Celsius.
 export fn Oven.air_temperature(self) -> F64 { @chamber.temperature }

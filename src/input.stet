@@ -4,9 +4,7 @@
 // gives each range from the comments.
 
 import ./geometry { Coordinate, Disc, Length }
-import ./layout {
-  FloorDial, LayoutField, Percent, RoomTemperature, StoneThickness, Thermostat, Watts,
-}
+import ./layout { FloorDial, LayoutField, Percent, RoomTemperature, StoneThickness, TopDial, Watts }
 import ./recipe { Browning, DoughThickness, Grams, IdealFloor, max_wedges }
 
 pub data Rectangle {
@@ -47,9 +45,9 @@ pub data Layout {
   // 100 to 5000 millimeters. The door is in the middle of the front, where y is 0.
   door_width: Int,
   fires: List<Fire>,
-  // 100 to 600 degrees Celsius. The temperature of the air and the dome when the oven is at rest.
+  // 100 to 600 degrees Celsius. Where the top dial starts, and so do the air and the dome.
   thermostat: Int,
-  // 0 or more. The power that's left for baking, beyond what keeps an empty, closed oven hot.
+  // 0 or more. The top burner's power for baking, beyond what keeps an empty, closed oven hot.
   spare_watts: Int,
   // 0 to 60 degrees Celsius.
   room_temperature: Int,
@@ -166,7 +164,7 @@ pub fn Layout.checked(self) -> layout.Layout fails LayoutField {
   var fires = List<layout.Fire>()
   for index, fire in @fires { fires.push(fire.checked(index)) }
 
-  thermostat = Thermostat.of(@thermostat) else fail :thermostat
+  thermostat = TopDial.of(@thermostat) else fail :thermostat
   spare_watts = Watts.of(@spare_watts) else fail :spare_watts
   room_temperature = RoomTemperature.of(@room_temperature) else fail :room_temperature
   floor_watts = Watts.of(@floor_watts) else fail :floor_watts

@@ -4,7 +4,7 @@
 import ./geometry { Disc, Floor, Length, Point }
 
 // These are in degrees Celsius.
-pub type Thermostat = Int where 100 <= it <= 600
+pub type TopDial = Int where 100 <= it <= 600
 pub type FloorDial = Int where 0 <= it <= 600
 pub type RoomTemperature = Int where 0 <= it <= 60
 
@@ -19,7 +19,7 @@ pub data Layout {
   stone_thickness: StoneThickness,
   door_width: Length,
   fires: List<Fire>,
-  thermostat: Thermostat,
+  thermostat: TopDial,
   spare_watts: Watts,
   room_temperature: RoomTemperature,
   floor_watts: Watts,

@@ -104,6 +104,17 @@ test "a time that's out of range is refused, and no time passes or is lost" {
   expect oven.pizza(id)?.doneness == :burnt
 }
 
+test "a dial's setting that's out of range is refused, and the dial is named" {
+  var oven = Oven.new(heated_deck(300))
+  expect oven.set_top_dial(each(99, 601)) fails :bad_top_dial
+  expect oven.top_dial() == 300
+
+  oven.set_top_dial(100)
+  expect oven.top_dial() == 100
+  expect oven.air_temperature() == 300.0
+  expect oven.floor_map().temperatures.all(temperature => temperature == 300.0)
+}
+
 // If the heat ran away, the search for a place would panic. A small oven has little air to steady
 // it, and this one only just has room for a pizza beside its fire.
 test "values at the ends of their ranges bake for the longest time without a panic" {

@@ -25,6 +25,7 @@ pub type PlainOven {
   columns: Int,
   cells: List<Cell>,
   air: F64,
+  pub top_dial: Int,
   pizzas: Map<Int, List<Slice>> = Map(),
   milliseconds: Int = 0,
 }
@@ -51,7 +52,7 @@ pub fn PlainOven.new(layout: Layout) -> PlainOven {
     Cell { surface: soaked, core: soaked, glow, draft }
   })
 
-  PlainOven { layout, width, depth, columns, cells, air }
+  PlainOven { layout, width, depth, columns, cells, air, top_dial: layout.thermostat }
 }
 
 pub fn PlainOven.load(edit self, id: Int, recipe: Recipe) {
@@ -77,7 +78,7 @@ pub fn PlainOven.wait(edit self, milliseconds: Int, is_open: Bool, reports: [Piz
 }
 
 pub fn PlainOven.expect_to_match(self, oven: Oven) {
-  expect is_near(oven.air_temperature(), @air, rounding)
+  expect is_near(oven.air_temperature(), @air, rounding) and oven.top_dial() == @top_dial
   map = oven.floor_map()
   expect map.columns == @columns and map.temperatures.size == @cells.size
   for index, cell in @cells {
@@ -176,8 +177,15 @@ fn PlainOven.step(edit self, is_open: Bool, reports: [PizzaReport], points: [Lis
   }
 
   if is_open { drawn += 0.03 * F64(@layout.door_width) * (air - room) }
-  warming = (F64(@layout.spare_watts) - drawn) * seconds / (0.012 * F64(@width * @depth))
-  @air = min(air + warming, F64(@layout.thermostat))
+  square_meters = F64(@width * @depth) / 1e6
+  watts_per_degree = 12_000.0 * square_meters / seconds
+  walls = 15.0 * square_meters * (air - room)
+
+  // The top burner gives what would leave the air at the dial, but has only so much, and can't
+  // cool.
+  wanted = (F64(@top_dial) - air) * watts_per_degree + drawn + walls
+  top_burner = min(max(wanted, 0.0), walls + F64(@layout.spare_watts))
+  @air += (top_burner - walls - drawn) / watts_per_degree
 }
 
 fn Food.warm(edit self, watts: F64) {

@@ -5,7 +5,7 @@ import ../oven { Oven }
 import ../src/energy { joules_by_part }
 import ../src/input { Circle, Fire, Layout, Rectangle }
 import ../src/input_samples { recipe_input }
-import ../src/layout { Percent, RoomTemperature, StoneThickness, Thermostat, Watts }
+import ../src/layout { Percent, RoomTemperature, StoneThickness, TopDial, Watts }
 import ../src/recipe { Recipe, Topping }
 import ../src/samples { at, is_near, margherita }
 import ./plain { PlainOven }
@@ -22,7 +22,7 @@ data Build {
   depth: Side,
   stone_thickness: StoneThickness,
   extra_heat: Percent,
-  thermostat: Thermostat,
+  thermostat: TopDial,
   spare_watts: Watts,
   room_temperature: RoomTemperature,
 }
@@ -33,6 +33,11 @@ type Action =
   | move(Id, u8, u8)
   | take_out(Id)
   | wait(Milliseconds, Bool)
+  | set_top_dial(TopDial)
+
+fn without_dials(actions: [Action]) -> List<Action> {
+  actions.filter(action => action is not :set_top_dial(_))
+}
 
 // The door is as wide as it can be, and the fire is set into the back wall.
 fn Build.layout(self) -> Layout {
@@ -77,6 +82,7 @@ fn act(edit oven: Oven, action: Action, frame: Size) {
       oven.advance(milliseconds % frame)
       oven.open_door()
     }
+    :set_top_dial(degrees) => expect oven.set_top_dial(degrees) succeeds
   }
 }
 
@@ -98,7 +104,7 @@ test "nothing gets colder than ice or hotter than the fire, and no topping gets 
   var oven = build.oven()
   hottest =
     F64(build.thermostat + (build.thermostat - build.room_temperature) * build.extra_heat / 100 + 1)
-  for action in actions {
+  for action in without_dials(actions) {
     earlier = oven.all_pizzas()
     act(edit oven, action, frame: 60_000)
     expect 0.0 <= oven.air_temperature() <= F64(build.thermostat)
@@ -122,7 +128,7 @@ test "with the burner off and the door closed, the oven loses just what its pizz
   actions: List<Action>,
 ) {
   var oven = Build { ..build, spare_watts: 0 }.oven()
-  for action in actions {
+  for action in without_dials(actions) {
     act(edit oven, action, frame: 60_000)
     before = joules_in(oven)
     act(edit oven, :wait(2000, true), frame: 60_000)
@@ -149,6 +155,7 @@ fn compare_with_plain(build: Build, actions: [Action]) -> Oven {
       plain.load(id, recipe_input(Recipe { ..base, diameter }))
     }
 
+    if action is :set_top_dial(degrees) { plain.top_dial = degrees }
     if action is :wait(milliseconds, is_closed) {
       plain.wait(milliseconds, not is_closed, oven.all_pizzas())
     }

@@ -1,0 +1,73 @@
+// What the cook's dials do, on a deck of the usual size.
+
+import ../oven { Oven }
+import ../src/input { Layout }
+import ../src/input_samples { quartered, wide_deck }
+import ../src/samples { at, is_near }
+
+fn Oven.has(self, air: F64, floor: F64) -> Bool {
+  is_near(@air_temperature(), air, 0.005)
+    and @floor_temperature(at(450, 320)) is some(stone)
+    and is_near(stone, floor, 0.005)
+}
+
+test "with the top dial turned down, the air cools through the walls until it's there" {
+  var oven = Oven.new(wide_deck())
+  oven.set_top_dial(250)
+  expect oven.top_dial() == 250 and oven.air_temperature() == 300.0
+  oven.advance(100)
+  expect is_near(oven.air_temperature(), 299.965, 1e-9)
+  oven.advance(59_900)
+  expect oven.has(air: 281.88, floor: 297.87)
+  oven.advance(540_000)
+  expect oven.air_temperature() == 250.0 and oven.has(air: 250.0, floor: 278.80)
+}
+
+test "with the top dial turned up, the air only rises as the spare watts allow" {
+  var oven = Oven.new(wide_deck()), weak = Oven.new(Layout { ..wide_deck(), spare_watts: 0 })
+  oven.set_top_dial(350)
+  oven.advance(60_000)
+  expect is_near(oven.air_temperature(), 323.14, 0.005)
+  oven.advance(540_000)
+  expect oven.air_temperature() == 350.0 and oven.has(air: 350.0, floor: 325.27)
+
+  weak.set_top_dial(350)
+  weak.advance(60_000)
+  expect weak.air_temperature() == 300.0
+}
+
+test "a round oven loses as much through its walls as the square around it" {
+  var oven = Oven.new(Layout { ..wide_deck(), floor: :round(each(410, 1000)) })
+  oven.set_top_dial(100)
+  oven.advance(100)
+  expect is_near(oven.air_temperature(), 299.965, 1e-9)
+}
+
+test "hot stone pushes the air back above a low top dial, once the door is shut" {
+  var oven = Oven.new(Layout { ..wide_deck(), door_width: 900, stone_thickness: 100 })
+  oven.set_top_dial(180)
+  oven.open_door()
+  for _ in 0..600 {
+    if oven.air_temperature() > 180.0 { oven.advance(1000) }
+  }
+
+  expect oven.air_temperature() <= 180.0
+  oven.close_door()
+  oven.advance(60_000)
+  expect oven.air_temperature() > 181.0
+}
+
+test "each step goes by the top dial as it is at the step's end" {
+  var steady = Oven.new(wide_deck())
+  steady.open_door()
+  _ = steady.load(quartered(), at(450, 320))
+  var fiddled = copy steady
+
+  steady.set_top_dial(250)
+  steady.advance(100)
+  fiddled.set_top_dial(600)
+  fiddled.advance(99)
+  fiddled.set_top_dial(250)
+  fiddled.advance(1)
+  expect fiddled.air_temperature() == steady.air_temperature() and steady.air_temperature() < 300.0
+}
