@@ -1,7 +1,11 @@
 # Notes
 
 ## Open questions
-None.
+1. **Should the air be pushed above the top dial even in an oven with no floor burner, whose top dial
+   is left alone?** The rule for the top burner says so, and rule 15 says not. They only clash when
+   something far hotter than the air, such as a charred pizza, is moved away from a fierce fire. Rule
+   15 wins for now, so that heat is lost, as it always was. Dropping `fixed_setting` from
+   src/chamber.stet would change that.
 
 ## Rules that must always hold
 1. Pizzas never overlap each other, a fire or a wall.
@@ -60,6 +64,8 @@ None.
 - Above the top dial, the top burner is off, and the walls take 15 W from the air for each square
   meter of floor and each degree that it's above the room. At the dial, the burner holds the air there
   if it can, but a floor that gives more than the walls lose pushes the air above it.
+- The top dial counts as left alone until a step of baking finds it at another setting than the
+  layout's. Until then, the air in an oven with no floor burner never goes above it.
 - A fire's extra heat follows the air, and not the top dial.
 - The best place is the free one whose stone is closest all over to the recipe's ideal temperature,
   and not the hottest. A tie goes to the place that's farthest from the floor's middle, to the

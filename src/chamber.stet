@@ -21,6 +21,10 @@ pub type Chamber {
   pub readonly temperature: F64,
   pub is_door_open: Bool = false,
   pub top_dial: TopDial,
+  // An oven with no floor burner has to bake just as it did before there were dials, until a step
+  // finds its top dial turned. Until then this is the dial's setting, and the air can't go above
+  // it.
+  fixed_setting: TopDial?,
   room: F64,
   spare_watts: F64,
   capacity: F64,
@@ -44,6 +48,7 @@ pub fn Chamber.new(layout: Layout) -> Chamber {
   Chamber {
     temperature: F64(layout.thermostat),
     top_dial: layout.thermostat,
+    fixed_setting: if layout.floor_watts == 0 { layout.thermostat } else { none },
     room: F64(layout.room_temperature),
     spare_watts: F64(layout.spare_watts),
     capacity: capacity_per_floor_area * F64(bounds.width * bounds.depth) / 1e6,
@@ -67,12 +72,16 @@ pub fn Chamber.heat(edit self, exposure: Exposure, surface: F64, area: F64) -> F
 }
 
 pub fn Chamber.finish_step(edit self) {
+  if @fixed_setting != @top_dial { @fixed_setting = none }
+
   // The spare watts are what's left once the burner has made up for the walls.
   burner_full = @temperature_after(@spare_watts)
   burner_off = @temperature_after(-@wall_loss * (@temperature - @room))
 
   // The burner brings the air as near to the dial as it can.
-  @temperature = min(burner_full, max(F64(@top_dial), burner_off))
+  dial = F64(@top_dial)
+  nearest = if @fixed_setting is none { max(dial, burner_off) } else { dial }
+  @temperature = min(burner_full, nearest)
   @given = 0.0
 }
 

@@ -1,7 +1,7 @@
 // What the cook's dials do, on a deck of the usual size.
 
 import ../oven { Oven }
-import ../src/input { Layout }
+import ../src/input { Circle, Fire, Layout }
 import ../src/input_samples { quartered, wide_deck }
 import ../src/samples { at, is_near }
 
@@ -70,4 +70,41 @@ test "each step goes by the top dial as it is at the step's end" {
   fiddled.set_top_dial(250)
   fiddled.advance(1)
   expect fiddled.air_temperature() == steady.air_temperature() and steady.air_temperature() < 300.0
+}
+
+// Returns an oven in which a pizza that's far hotter than the air has just been moved away from the
+// fire. For a few seconds, it gives the air more than the walls lose.
+fn with_glowing_pizza(floor_watts: Int) -> Oven {
+  fire = Fire { place: Circle { x: 900, y: 320, diameter: 100 }, extra_heat: 100, reach: 600 }
+  layout = Layout { ..wide_deck(), fires: [fire], thermostat: 600, spare_watts: 20_000 }
+  var oven = Oven.new(Layout { ..layout, floor_watts })
+  oven.open_door()
+  id = oven.load(quartered(), at(700, 320))
+  oven.close_door()
+  oven.advance(600_000)
+  oven.open_door()
+  oven.move(id, at(150, 320))
+  oven.close_door()
+  oven
+}
+
+test "with no floor burner and the top dial left alone, the air never goes above the dial" {
+  var oven = with_glowing_pizza(floor_watts: 0)
+  for _ in 0..20 {
+    // No step sees these, so the dial still counts as left alone.
+    oven.set_top_dial(300)
+    oven.set_top_dial(600)
+    oven.advance(100)
+    expect oven.air_temperature() == 600.0
+  }
+}
+
+test "with a floor burner, or a top dial that has been turned, the same pizza pushes the air up" {
+  floor_watts = each(0, 1)
+  var oven = with_glowing_pizza(floor_watts)
+  if floor_watts == 0 { oven.set_top_dial(599) }
+  oven.advance(100)
+  oven.set_top_dial(600)
+  oven.advance(500)
+  expect oven.air_temperature() > 600.1
 }

@@ -26,6 +26,7 @@ pub type PlainOven {
   cells: List<Cell>,
   air: F64,
   pub top_dial: Int,
+  was_top_dial_turned: Bool = false,
   pizzas: Map<Int, List<Slice>> = Map(),
   milliseconds: Int = 0,
 }
@@ -186,6 +187,10 @@ fn PlainOven.step(edit self, is_open: Bool, reports: [PizzaReport], points: [Lis
   wanted = (F64(@top_dial) - air) * watts_per_degree + drawn + walls
   top_burner = min(max(wanted, 0.0), walls + F64(@layout.spare_watts))
   @air += (top_burner - walls - drawn) / watts_per_degree
+
+  // These ovens keep the answers that they gave before there were dials.
+  if @top_dial != @layout.thermostat { @was_top_dial_turned = true }
+  if @layout.floor_watts == 0 and not @was_top_dial_turned { @air = min(@air, F64(@top_dial)) }
 }
 
 fn Food.warm(edit self, watts: F64) {
