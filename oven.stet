@@ -2,6 +2,7 @@
 
 import ./src/baking { Contents, after_steps }
 import ./src/chamber { Chamber, step_milliseconds }
+import ./src/floor_burner { FloorBurner }
 import ./src/geometry { Disc, Length, Point, are_apart, is_within }
 import ./src/input { Layout, Recipe, RecipeField }
 import ./src/layout { BadLayout, TopDial }
@@ -41,6 +42,7 @@ pub type Oven {
   layout: layout.Layout,
   chamber: Chamber,
   stone: Stone,
+  floor_burner: FloorBurner,
   // In the order that they were loaded.
   pizzas: List<Pizza> = [],
   next_id: PizzaId = 1,
@@ -110,7 +112,7 @@ spec fn Oven.is_fair(
   }
 }
 
-// The stone, the air, the door and the time are all as they were.
+// The stone, the air, the door, the dials, the meter and the time are all as they were.
 spec fn Oven.differs_only_in_pizzas(self, earlier: Oven) -> Bool {
   identical(self, Oven { ..earlier, pizzas: @pizzas, next_id: @next_id })
 }
@@ -135,15 +137,16 @@ spec fn Oven.has_only_handled(self, id: PizzaId, earlier: Oven) -> Bool {
 }
 
 spec fn Oven.contents(self) -> Contents? {
-  Contents { pizzas: @pizzas, stone: @stone, chamber: @chamber }
+  Contents { pizzas: @pizzas, stone: @stone, chamber: @chamber, floor_burner: @floor_burner }
 }
 
 spec fn Oven.steps_in(self, milliseconds: Int) -> Int {
   (@leftover_milliseconds + milliseconds) / step_milliseconds
 }
 
-// Returns an empty oven that's fully heated, with its door closed. A value that's out of range is
-// reported before any other reason.
+// Returns an empty oven that has soaked at its top dial, with its door closed. The floor burner
+// only adds to that as time passes. A value that's out of range is reported before any other
+// reason.
 export fn Oven.new(layout: Layout) -> Oven fails BadLayout {
   claim succeeds == (layout.is_in_range() and layout.fits_together())
   claim if fails problem {
@@ -165,7 +168,12 @@ export fn Oven.new(layout: Layout) -> Oven fails BadLayout {
   checked = layout.checked() catch field { fail :out_of_range(field) }
   if checked.problem() is some(problem) { fail problem }
   chamber = Chamber.new(checked)
-  Oven { layout: checked, stone: Stone.new(checked, chamber), chamber }
+  Oven {
+    layout: checked,
+    stone: Stone.new(checked, chamber),
+    chamber,
+    floor_burner: FloorBurner.new(checked),
+  }
 }
 
 export fn Oven.open_door(edit self) {
@@ -349,7 +357,7 @@ export fn Oven.advance(edit self, milliseconds: Int) fails Refusal {
   for done in 0..steps {
     invariant identical(after_steps((old self).contents(), done), @contents())
 
-    baking.step(edit @pizzas, edit @stone, edit @chamber)
+    baking.step(edit @pizzas, edit @stone, edit @chamber, edit @floor_burner)
   }
 }
 
@@ -454,6 +462,9 @@ export fn Oven.best_place(self, recipe: Recipe) -> Point? fails Refusal {
 
 // Returns the top dial's setting, in degrees Celsius.
 export fn Oven.top_dial(self) -> Int { @chamber.top_dial }
+
+// Returns the joules that the floor burner has given the stone since the oven was built.
+export fn Oven.floor_joules(self) -> F64 { @floor_burner.joules() }
 
 // Returns the temperature of the air and the dome, in degrees Celsius.
 export fn Oven.air_temperature(self) -> F64 { @chamber.temperature }

@@ -1,17 +1,24 @@
 // One step of time for all that's in the oven, and what a run of steps comes to.
 
 import ./chamber { Chamber }
+import ./floor_burner { FloorBurner }
 import ./pizza { Pizza }
 import ./stone { Stone }
 
-pub fn step(edit pizzas: List<Pizza>, edit stone: Stone, edit chamber: Chamber) {
+pub fn step(
+  edit pizzas: List<Pizza>,
+  edit stone: Stone,
+  edit chamber: Chamber,
+  edit floor_burner: FloorBurner,
+) {
   for edit pizza in pizzas { pizza.bake(edit stone, edit chamber) }
   stone.finish_step(edit chamber)
+  floor_burner.heat(edit stone)
   chamber.finish_step()
 }
 
 // All that a step reads or changes. This and what follows are only used by claims.
-pub data Contents { pizzas: List<Pizza>, stone: Stone, chamber: Chamber }
+pub data Contents { pizzas: List<Pizza>, stone: Stone, chamber: Chamber, floor_burner: FloorBurner }
 
 // This is none if a step wouldn't return.
 pub spec fn after_steps(contents: Contents?, steps: Int) -> Contents? {
@@ -20,7 +27,7 @@ pub spec fn after_steps(contents: Contents?, steps: Int) -> Contents? {
 
 fn after_step(contents: Contents) -> Contents? {
   var next = copy contents
-  step(edit next.pizzas, edit next.stone, edit next.chamber)
+  step(edit next.pizzas, edit next.stone, edit next.chamber, edit next.floor_burner)
   next
 }
 

@@ -35,3 +35,6 @@ pub fn joules_by_part(
 
   parts
 }
+
+// The temperature of each tile's core, which a game can't read.
+pub fn cores(stone: Stone) -> List<F64> { stone.tiles.map(tile => tile.core) }

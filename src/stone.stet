@@ -191,6 +191,21 @@ pub fn Stone.finish_step(edit self, edit chamber: Chamber) {
   }
 }
 
+// Offers each core an equal share of `joules`. It takes no more than brings it to `limit`, and no
+// other gets what it leaves. Returns how much of the offer was taken, from 0 to 1.
+pub fn Stone.heat_cores(edit self, joules: F64, limit: F64) -> F64 {
+  rise = joules / (F64(@tiles.size) * tile_area * @core_capacity)
+  var shares = 0.0
+  for edit tile in @tiles {
+    if tile.core < limit {
+      shares += min((limit - tile.core) / rise, 1.0)
+      tile.core = min(tile.core + rise, limit)
+    }
+  }
+
+  shares / F64(@tiles.size)
+}
+
 fn Stone.spread(edit self, first: Size, second: Size) {
   moved = (@tiles[first].core - @tiles[second].core) * spread_per_step
   @tiles[first].core -= moved
