@@ -5,7 +5,7 @@ import ./src/chamber { Chamber, step_milliseconds }
 import ./src/floor_burner { FloorBurner }
 import ./src/geometry { Disc, Length, Point, are_apart, is_within }
 import ./src/input { Layout, Recipe, RecipeField }
-import ./src/layout { BadLayout, TopDial }
+import ./src/layout { BadLayout, FloorDial, TopDial }
 import ./src/pizza { Pizza, PizzaId, PizzaReport }
 import ./src/placement { Space, is_no_worse, mismatches }
 import ./src/stone { Stone }
@@ -29,6 +29,7 @@ pub type Refusal =
   | bad_recipe(RecipeField)
   | bad_milliseconds
   | bad_top_dial
+  | bad_floor_dial
 
 // The stone's surface, as square tiles that cover the floor's bounding rectangle.
 pub data FloorMap {
@@ -101,7 +102,7 @@ spec fn Oven.is_fair(
   place = Disc.at(center, diameter)
   match refusal {
     :door_closed => not @chamber.is_door_open
-    :no_such_pizza | :bad_recipe(_) | :bad_milliseconds | :bad_top_dial => false
+    :no_such_pizza | :bad_recipe(_) | :bad_milliseconds | :bad_top_dial | :bad_floor_dial => false
     :off_floor => not (place is some(disc) and is_within(disc, @layout.floor))
     :hits_fire(index) => place is some(disc)
       and @layout.fires.get(index) is some(fire)
@@ -163,6 +164,7 @@ export fn Oven.new(layout: Layout) -> Oven fails BadLayout {
       and not result.chamber.is_door_open
       and result.leftover_milliseconds == 0
       and result.top_dial() == layout.thermostat
+      and result.floor_dial() == layout.floor_dial
   }
 
   checked = layout.checked() catch field { fail :out_of_range(field) }
@@ -209,6 +211,23 @@ export fn Oven.set_top_dial(edit self, degrees: Int) fails Refusal {
     and @chamber.differs_only_in_dial(old @chamber)
 
   @chamber.top_dial = TopDial.of(degrees) else fail :bad_top_dial
+}
+
+// Sets the floor dial to 0 to 600 degrees Celsius, and refuses any other number. The door may be
+// open or shut. Heat only follows as time passes, and only if there's a floor burner.
+export fn Oven.set_floor_dial(edit self, degrees: Int) fails Refusal {
+  // Browning never reverses.
+  claim @carries_on_from(old self)
+
+  claim succeeds == (0 <= degrees <= 600)
+  claim if fails refusal { refusal is :bad_floor_dial and identical(self, old self) }
+  claim if succeeds { @floor_dial() == degrees }
+
+  // No temperature and no pizza changes, and nor does anything else.
+  claim identical(self, Oven { ..old self, floor_burner: @floor_burner })
+    and @floor_burner.differs_only_in_dial(old @floor_burner)
+
+  @floor_burner.dial = FloorDial.of(degrees) else fail :bad_floor_dial
 }
 
 // Puts a raw pizza on the stone, at an angle of 0. A bad recipe is reported before any other
@@ -340,7 +359,7 @@ export fn Oven.advance(edit self, milliseconds: Int) fails Refusal {
   }
 
   claim @next_id == old @next_id and @chamber.is_door_open == old @chamber.is_door_open
-  claim @top_dial() == (old self).top_dial()
+  claim @top_dial() == (old self).top_dial() and @floor_dial() == (old self).floor_dial()
   claim @pizzas.size == old @pizzas.size
   claim every i, before in old @pizzas {
     @pizzas[i].id == before.id
@@ -462,6 +481,9 @@ export fn Oven.best_place(self, recipe: Recipe) -> Point? fails Refusal {
 
 // Returns the top dial's setting, in degrees Celsius.
 export fn Oven.top_dial(self) -> Int { @chamber.top_dial }
+
+// Returns the floor dial's setting, in degrees Celsius.
+export fn Oven.floor_dial(self) -> Int { @floor_burner.dial }
 
 // Returns the joules that the floor burner has given the stone since the oven was built.
 export fn Oven.floor_joules(self) -> F64 { @floor_burner.joules() }

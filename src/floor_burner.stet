@@ -13,6 +13,10 @@ pub type FloorBurner {
   full_steps: F64 = 0.0,
 }
 
+pub spec fn FloorBurner.differs_only_in_dial(self, earlier: FloorBurner) -> Bool {
+  identical(self, FloorBurner { ..earlier, dial: @dial })
+}
+
 pub fn FloorBurner.new(layout: Layout) -> FloorBurner {
   FloorBurner { dial: layout.floor_dial, watts: layout.floor_watts }
 }

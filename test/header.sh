@@ -57,3 +57,5 @@ END
 
 grep -q 'A round one has a diameter of 100 to 5000 ' dist/release/oven.h
 grep -q 'Lets 0 to 3,600,000 milliseconds pass' dist/release/oven.h
+grep -q 'Sets the top dial to 100 to 600 ' dist/release/oven.h
+grep -q 'Sets the floor dial to 0 to 600 ' dist/release/oven.h

@@ -107,10 +107,12 @@ test "a time that's out of range is refused, and no time passes or is lost" {
 test "a dial's setting that's out of range is refused, and the dial is named" {
   var oven = Oven.new(heated_deck(300))
   expect oven.set_top_dial(each(99, 601)) fails :bad_top_dial
-  expect oven.top_dial() == 300
+  expect oven.set_floor_dial(each(-1, 601)) fails :bad_floor_dial
+  expect (oven.top_dial(), oven.floor_dial()) == (300, 300)
 
   oven.set_top_dial(100)
-  expect oven.top_dial() == 100
+  oven.set_floor_dial(0)
+  expect (oven.top_dial(), oven.floor_dial()) == (100, 0)
   expect oven.air_temperature() == 300.0
   expect oven.floor_map().temperatures.all(temperature => temperature == 300.0)
 }

@@ -2,7 +2,7 @@
 
 import ../oven { Oven }
 import ../src/input { Circle, Fire, Layout }
-import ../src/input_samples { quartered, wide_deck }
+import ../src/input_samples { heated_deck, quartered, wide_deck }
 import ../src/samples { at, is_near }
 
 fn Oven.has(self, air: F64, floor: F64) -> Bool {
@@ -57,19 +57,42 @@ test "hot stone pushes the air back above a low top dial, once the door is shut"
   expect oven.air_temperature() > 181.0
 }
 
-test "each step goes by the top dial as it is at the step's end" {
-  var steady = Oven.new(wide_deck())
+test "the floor burner only heats while the floor dial is above the stone" {
+  var oven = Oven.new(heated_deck(200))
+  oven.advance(600_000)
+  expect oven.floor_temperature(at(450, 320)) == 300.0 and oven.floor_joules() == 0.0
+  for degrees in [600, 0] {
+    oven.set_floor_dial(degrees)
+    oven.advance(10_000)
+  }
+
+  expect oven.floor_joules() == 30_000.0 and oven.has(air: 300.0, floor: 300.24)
+}
+
+test "with no floor burner, the floor dial can be set, and has no effect" {
+  var oven = Oven.new(wide_deck())
+  oven.set_floor_dial(600)
+  oven.advance(10_000)
+  expect oven.floor_dial() == 600 and oven.floor_joules() == 0.0
+  expect oven.floor_map() == Oven.new(wide_deck()).floor_map()
+}
+
+test "each step goes by the dials as they are at its end" {
+  var steady = Oven.new(heated_deck(0))
   steady.open_door()
   _ = steady.load(quartered(), at(450, 320))
   var fiddled = copy steady
 
   steady.set_top_dial(250)
+  steady.set_floor_dial(400)
   steady.advance(100)
   fiddled.set_top_dial(600)
   fiddled.advance(99)
   fiddled.set_top_dial(250)
+  fiddled.set_floor_dial(400)
   fiddled.advance(1)
   expect fiddled.air_temperature() == steady.air_temperature() and steady.air_temperature() < 300.0
+  expect fiddled.floor_joules() == 300.0 and steady.floor_joules() == 300.0
 }
 
 // Returns an oven in which a pizza that's far hotter than the air has just been moved away from the

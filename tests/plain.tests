@@ -26,6 +26,7 @@ pub type PlainOven {
   cells: List<Cell>,
   air: F64,
   pub top_dial: Int,
+  pub floor_dial: Int,
   floor_joules: F64 = 0.0,
   was_top_dial_turned: Bool = false,
   pizzas: Map<Int, List<Slice>> = Map(),
@@ -54,7 +55,16 @@ pub fn PlainOven.new(layout: Layout) -> PlainOven {
     Cell { surface: soaked, core: soaked, glow, draft }
   })
 
-  PlainOven { layout, width, depth, columns, cells, air, top_dial: layout.thermostat }
+  PlainOven {
+    layout,
+    width,
+    depth,
+    columns,
+    cells,
+    air,
+    top_dial: layout.thermostat,
+    floor_dial: layout.floor_dial,
+  }
 }
 
 pub fn PlainOven.load(edit self, id: Int, recipe: Recipe) {
@@ -80,7 +90,8 @@ pub fn PlainOven.wait(edit self, milliseconds: Int, is_open: Bool, reports: [Piz
 }
 
 pub fn PlainOven.expect_to_match(self, oven: Oven) {
-  expect is_near(oven.air_temperature(), @air, rounding) and oven.top_dial() == @top_dial
+  expect (oven.top_dial(), oven.floor_dial()) == (@top_dial, @floor_dial)
+  expect is_near(oven.air_temperature(), @air, rounding)
   expect is_near(oven.floor_joules(), @floor_joules, rounding + @floor_joules * 1e-9)
   map = oven.floor_map()
   expect map.columns == @columns and map.temperatures.size == @cells.size
@@ -181,7 +192,7 @@ fn PlainOven.step(edit self, is_open: Bool, reports: [PizzaReport], points: [Lis
 
   share = F64(@layout.floor_watts) / F64(@cells.size)
   for edit cell in @cells {
-    watts_to_dial = (F64(@layout.floor_dial) - cell.core) * core_capacity * tile_area / seconds
+    watts_to_dial = (F64(@floor_dial) - cell.core) * core_capacity * tile_area / seconds
     watts = watts_to_dial.clamp(0.0, share)
     cell.core += watts * seconds / (core_capacity * tile_area)
     @floor_joules += watts * seconds

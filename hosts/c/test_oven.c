@@ -272,6 +272,44 @@ static void test_bad_times(void) {
   oven_drop_Oven(&oven);
 }
 
+static void test_dial_ranges(void) {
+  struct {
+    oven_NothingOrRefusal (*set)(oven_Oven *, int64_t);
+    int64_t (*read)(const oven_Oven *);
+    int least, refusal;
+  } dials[] = {
+    {oven_Oven_set_top_dial, oven_Oven_top_dial, 100, oven_Refusal_bad_top_dial},
+    {oven_Oven_set_floor_dial, oven_Oven_floor_dial, 0, oven_Refusal_bad_floor_dial},
+  };
+
+  oven_Layout layout = deck;
+  layout.floor_dial = 300;
+  for (size_t i = 0; i < sizeof dials / sizeof *dials; i++) {
+    for (int try = 0; try < TRIES; try++) {
+      int64_t degrees;
+      int refusal = try_value((Range){&degrees, dials[i].least, 600, dials[i].refusal}, try);
+      oven_Oven oven = build(&layout);
+      oven_NothingOrRefusal set = dials[i].set(&oven, degrees);
+      EXPECT(refusal == (set.kind == oven_NothingOrRefusal_ok ? IN_RANGE : (int)set.failed.kind));
+      EXPECT(dials[i].read(&oven) == (refusal == IN_RANGE ? degrees : 300));
+      EXPECT(dials[1 - i].read(&oven) == 300 && oven_Oven_air_temperature(&oven) == 300);
+      oven_drop_Oven(&oven);
+    }
+  }
+}
+
+static void test_floor_burner(void) {
+  oven_Layout layout = deck;
+  layout.floor = (oven_Floor){.kind = oven_Floor_round, .round = oven_max_length};
+  layout.floor_watts = 200000;
+  oven_Oven oven = build(&layout);
+  EXPECT(oven_Oven_set_floor_dial(&oven, 400).kind == oven_NothingOrRefusal_ok);
+  EXPECT(oven_Oven_set_top_dial(&oven, 250).kind == oven_NothingOrRefusal_ok);
+  oven_Oven_advance(&oven, 10000);
+  EXPECT(oven_Oven_floor_joules(&oven) == 2000000 && oven_Oven_air_temperature(&oven) < 300);
+  oven_drop_Oven(&oven);
+}
+
 static void test_longest_time(void) {
   oven_Layout layout = deck;
   layout.floor.rectangular.width = 900;
@@ -388,6 +426,8 @@ int main(void) {
   test_layout_ranges();
   test_limits();
   test_bad_times();
+  test_dial_ranges();
+  test_floor_burner();
   test_longest_time();
   test_largest_oven();
   test_threads();
