@@ -129,8 +129,8 @@ test "values at the ends of their ranges bake for the longest time without a pan
     thermostat,
     spare_watts: each(0, Int.max_value()),
     room_temperature,
-    floor_watts: 0,
-    floor_dial: 0,
+    floor_watts: each(0, Int.max_value()),
+    floor_dial: 600,
   })
 
   toppings = [Topping { grams: each(0, Int.max_value()), moisture: each(0, 100) }]

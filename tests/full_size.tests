@@ -72,6 +72,12 @@ fn Twins.load(edit self, recipe: Recipe) -> Int? {
   id
 }
 
+fn Twins.set_dials(edit self, top: Int, floor: Int) {
+  @oven.set_top_dial(top)
+  @oven.set_floor_dial(floor)
+  (@plain.top_dial, @plain.floor_dial) = (top, floor)
+}
+
 fn Twins.wait(edit self, milliseconds: Int, is_open: Bool) {
   if not is_open { @oven.close_door() }
   @oven.advance(milliseconds)
@@ -106,8 +112,8 @@ fn usual_layout(edit rng: random.Rng, is_round: Bool) -> Layout {
     thermostat: between(edit rng, 250, 600),
     spare_watts: between(edit rng, 0, 12_000),
     room_temperature: between(edit rng, 0, 60),
-    floor_watts: 0,
-    floor_dial: 0,
+    floor_watts: rng.below(2) * between(edit rng, 1, 12_000),
+    floor_dial: between(edit rng, 200, 600),
   }
 }
 
@@ -137,6 +143,9 @@ test "the heat agrees with a plain version in ovens of the usual size" (seed: u3
 
     twins.wait(between(edit rng, 100, 1000), is_open: true)
     twins.wait(between(edit rng, 100, 1000), is_open: false)
+    if rng.below(2) == 0 {
+      twins.set_dials(top: between(edit rng, 100, 600), floor: between(edit rng, 0, 600))
+    }
   }
 }
 
@@ -158,6 +167,20 @@ test "the heat agrees with a plain version through whole bakes of the usual size
   twins.wait(30_000, is_open: false)
 }
 
+// The air falls to the dial, is held there, is pushed above it by the floor, and climbs to it.
+test "the heat agrees with a plain version while the cook works both dials" {
+  fire = Fire { place: Circle { x: 900, y: 640, diameter: 200 }, extra_heat: 40, reach: 400 }
+  var twins = Twins.new(Layout { ..wide_deck(), fires: [fire], floor_watts: 60_000, floor_dial: 0 })
+  expect twins.load(quartered()) is not none
+  for (top, floor, expected_side) in [(280, 300, 0), (280, 500, 1), (600, 0, -1)] {
+    twins.set_dials(top, floor)
+    twins.wait(5000, is_open: true)
+    twins.wait(150_000, is_open: false)
+    air = twins.oven.air_temperature()
+    expect (air > F64(top), air < F64(top)) == (expected_side > 0, expected_side < 0)
+  }
+}
+
 // A cap on any of these would change the heat.
 test "the heat agrees with a plain version when everything is as large as it can be" {
   (fire_diameter, diameter) = each((5000, 3000), (100, 5000))
@@ -170,7 +193,7 @@ test "the heat agrees with a plain version when everything is as large as it can
     thermostat: 600,
     spare_watts: 100_000,
     room_temperature: 60,
-    floor_watts: 0,
+    floor_watts: 1_000_000,
     floor_dial: 0,
   })
 
@@ -178,4 +201,6 @@ test "the heat agrees with a plain version when everything is as large as it can
   recipe = Recipe { ..quartered(), diameter, thickness: 100, toppings, start_temperature: 60 }
   expect twins.load(recipe) is not none
   twins.wait(1000, is_open: true)
+  twins.set_dials(top: 100, floor: 600)
+  twins.wait(300, is_open: false)
 }

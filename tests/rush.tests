@@ -2,10 +2,10 @@
 // must hold of the heat.
 
 import ../oven { Oven }
-import ../src/energy { joules_by_part }
+import ../src/energy { cores, joules_by_part }
 import ../src/input { Circle, Fire, Layout, Rectangle }
 import ../src/input_samples { recipe_input }
-import ../src/layout { Percent, RoomTemperature, StoneThickness, TopDial, Watts }
+import ../src/layout { FloorDial, Percent, RoomTemperature, StoneThickness, TopDial, Watts }
 import ../src/recipe { Recipe, Topping }
 import ../src/samples { at, is_near, margherita }
 import ./plain { PlainOven }
@@ -25,6 +25,8 @@ data Build {
   thermostat: TopDial,
   spare_watts: Watts,
   room_temperature: RoomTemperature,
+  floor_watts: Watts,
+  floor_dial: FloorDial,
 }
 
 type Action =
@@ -34,8 +36,9 @@ type Action =
   | take_out(Id)
   | wait(Milliseconds, Bool)
   | set_top_dial(TopDial)
+  | set_floor_dial(FloorDial)
 
-fn without_dials(actions: [Action]) -> List<Action> {
+fn without_top_dial(actions: [Action]) -> List<Action> {
   actions.filter(action => action is not :set_top_dial(_))
 }
 
@@ -55,8 +58,8 @@ fn Build.layout(self) -> Layout {
     thermostat: @thermostat,
     spare_watts: @spare_watts,
     room_temperature: @room_temperature,
-    floor_watts: 0,
-    floor_dial: 0,
+    floor_watts: @floor_watts,
+    floor_dial: @floor_dial,
   }
 }
 
@@ -83,6 +86,7 @@ fn act(edit oven: Oven, action: Action, frame: Size) {
       oven.open_door()
     }
     :set_top_dial(degrees) => expect oven.set_top_dial(degrees) succeeds
+    :set_floor_dial(degrees) => expect oven.set_floor_dial(degrees) succeeds
   }
 }
 
@@ -95,16 +99,17 @@ test "the frame rate makes no difference" (build: Build, actions: List<Action>, 
 
   expect smooth.all_pizzas() == jerky.all_pizzas() and smooth.floor_map() == jerky.floor_map()
   expect smooth.air_temperature() == jerky.air_temperature()
+  expect smooth.floor_joules() == jerky.floor_joules()
 }
 
 test "nothing gets colder than ice or hotter than the fire, and no topping gets wetter" (
   build: Build,
   actions: List<Action>,
 ) {
-  var oven = build.oven()
+  var oven = Build { ..build, floor_watts: 0 }.oven()
   hottest =
     F64(build.thermostat + (build.thermostat - build.room_temperature) * build.extra_heat / 100 + 1)
-  for action in without_dials(actions) {
+  for action in without_top_dial(actions) {
     earlier = oven.all_pizzas()
     act(edit oven, action, frame: 60_000)
     expect 0.0 <= oven.air_temperature() <= F64(build.thermostat)
@@ -119,16 +124,28 @@ test "nothing gets colder than ice or hotter than the fire, and no topping gets 
   }
 }
 
+test "whatever the dials do, nothing gets colder than ice or hotter than the hottest fire" (
+  build: Build,
+  actions: List<Action>,
+) {
+  var oven = build.oven()
+  for action in actions {
+    act(edit oven, action, frame: 60_000)
+    expect 0.0 <= oven.air_temperature() <= 1200.0
+    expect oven.floor_map().temperatures.all(temperature => 0.0 <= temperature <= 1200.0)
+  }
+}
+
 fn joules_in(oven: Oven) -> List<F64> {
   joules_by_part(oven.layout, oven.chamber, oven.stone, oven.pizzas)
 }
 
-test "with the burner off and the door closed, the oven loses just what its pizzas gain" (
+test "with both burners off and the door closed, the oven loses just what its pizzas gain" (
   build: Build,
   actions: List<Action>,
 ) {
-  var oven = Build { ..build, spare_watts: 0 }.oven()
-  for action in without_dials(actions) {
+  var oven = Build { ..build, spare_watts: 0, floor_watts: 0 }.oven()
+  for action in without_top_dial(actions) {
     act(edit oven, action, frame: 60_000)
     before = joules_in(oven)
     act(edit oven, :wait(2000, true), frame: 60_000)
@@ -144,6 +161,39 @@ test "with the burner off and the door closed, the oven loses just what its pizz
   }
 }
 
+// Each step is compared with the same step in a copy whose floor dial is at 0.
+test "the meter shows what the floor burner adds, which is within its watts and its dial" (
+  build: Build,
+  actions: List<Action>,
+) {
+  var oven = build.oven(), milliseconds = 0
+  for action in actions {
+    act(edit oven, action, frame: 60_000)
+    if action is :wait(waited, _) { milliseconds += waited }
+
+    var unheated = copy oven
+    unheated.set_floor_dial(0)
+    unheated.advance(100)
+    oven.advance(100)
+    milliseconds += 100
+
+    without = joules_in(unheated)
+    var added = 0.0
+    for index, joules in joules_in(oven) { added += joules - without[index] }
+    metered = oven.floor_joules() - unheated.floor_joules()
+    expect is_near(metered, added, 1e-6 + oven.floor_joules() * 1e-12)
+    expect oven.floor_joules() <= F64(build.floor_watts) * F64(milliseconds / 100) / 10.0
+
+    unheated_cores = cores(unheated.stone)
+    for index, core in cores(oven.stone) {
+      expect unheated_cores[index] <= core <= max(unheated_cores[index], F64(oven.floor_dial()))
+    }
+
+    expect oven.floor_map() == unheated.floor_map() and oven.all_pizzas() == unheated.all_pizzas()
+    expect oven.air_temperature() == unheated.air_temperature()
+  }
+}
+
 // Plays a rush in the oven and in its plain version, and compares them after each action.
 fn compare_with_plain(build: Build, actions: [Action]) -> Oven {
   var oven = build.oven()
@@ -156,6 +206,7 @@ fn compare_with_plain(build: Build, actions: [Action]) -> Oven {
     }
 
     if action is :set_top_dial(degrees) { plain.top_dial = degrees }
+    if action is :set_floor_dial(degrees) { plain.floor_dial = degrees }
     if action is :wait(milliseconds, is_closed) {
       plain.wait(milliseconds, not is_closed, oven.all_pizzas())
     }
@@ -181,6 +232,8 @@ test "the heat agrees with a plain version through a whole rush" {
     thermostat: 380,
     spare_watts: 900,
     room_temperature: 25,
+    floor_watts: each(0, 700),
+    floor_dial: 410,
   }
 
   toppings = [(0, 0), (2, 30), (6, 65), (9, 90), (14, 50)].map(((grams, moisture)) => Topping {
