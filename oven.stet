@@ -2,7 +2,7 @@
 
 import ./src/baking { Contents, after_steps }
 import ./src/chamber { Chamber, step_milliseconds }
-import ./src/floor_burner { FloorBurner }
+import ./src/floor_burner { FloorBurner, lifetime_steps }
 import ./src/geometry { Disc, Length, Point, are_apart, is_within }
 import ./src/input { Layout, Recipe, RecipeField }
 import ./src/layout { BadLayout, FloorDial, TopDial }
@@ -57,6 +57,7 @@ pub type Oven {
   claim every pizza in @pizzas { is_clear(pizza.place, @layout) }
   claim every pizza in @pizzas { pizza.place.diameter == pizza.recipe.diameter }
   claim @stone.covers(@layout.floor)
+  claim @floor_burner.watts == @layout.floor_watts
 
   // Each wedge is heated where it lies now, whatever turns and moves brought it there.
   claim every pizza in @pizzas { pizza.is_heated_where_it_lies(@stone.columns) }
@@ -141,6 +142,8 @@ spec fn Oven.contents(self) -> Contents? {
   Contents { pizzas: @pizzas, stone: @stone, chamber: @chamber, floor_burner: @floor_burner }
 }
 
+spec fn Oven.steps_baked(self) -> Int { @floor_burner.age.steps }
+
 spec fn Oven.steps_in(self, milliseconds: Int) -> Int {
   (@leftover_milliseconds + milliseconds) / step_milliseconds
 }
@@ -163,6 +166,7 @@ export fn Oven.new(layout: Layout) -> Oven fails BadLayout {
       and result.pizzas.is_empty()
       and not result.chamber.is_door_open
       and result.leftover_milliseconds == 0
+      and result.steps_baked() == 0
       and result.top_dial() == layout.thermostat
       and result.floor_dial() == layout.floor_dial
   }
@@ -355,6 +359,10 @@ export fn Oven.advance(edit self, milliseconds: Int) fails Refusal {
   // No time is lost: it bakes for each whole step, and keeps the rest for the next call.
   claim if succeeds { @leftover_milliseconds == time % step_milliseconds }
   claim if succeeds {
+    @steps_baked() == (old self).steps_baked() + time / step_milliseconds
+  }
+
+  claim if succeeds {
     identical(after_steps((old self).contents(), time / step_milliseconds), @contents())
   }
 
@@ -375,6 +383,7 @@ export fn Oven.advance(edit self, milliseconds: Int) fails Refusal {
 
   for done in 0..steps {
     invariant identical(after_steps((old self).contents(), done), @contents())
+    invariant @steps_baked() == (old self).steps_baked() + done
 
     baking.step(edit @pizzas, edit @stone, edit @chamber, edit @floor_burner)
   }
@@ -486,7 +495,14 @@ export fn Oven.top_dial(self) -> Int { @chamber.top_dial }
 export fn Oven.floor_dial(self) -> Int { @floor_burner.dial }
 
 // Returns the joules that the floor burner has given the stone since the oven was built.
-export fn Oven.floor_joules(self) -> F64 { @floor_burner.joules() }
+export fn Oven.floor_joules(self) -> F64 {
+  // It's never more than the watts allow in the time that has passed, at ten steps to a second.
+  claim if @steps_baked() <= lifetime_steps {
+    0.0 <= result <= F64(@layout.floor_watts) * F64(@steps_baked()) / 10.0
+  }
+
+  @floor_burner.joules()
+}
 
 // Returns the temperature of the air and the dome, in degrees Celsius.
 export fn Oven.air_temperature(self) -> F64 { @chamber.temperature }

@@ -51,10 +51,22 @@ pub type Stone {
   core_capacity: F64,  // J/K per m²
 }
   claim @tiles.size == @rows * @columns
+  claim 1 <= @tiles.size <= 62_500 and 1000.0 <= @core_capacity <= 1e6
   claim every method { @rows == old @rows and @columns == old @columns }
 
 pub spec fn Stone.covers(self, floor: Floor) -> Bool {
   @columns * tile_size >= floor.bounds().width and @rows * tile_size >= floor.bounds().depth
+}
+
+// It's as it was, or else only its core has changed, upward and not past the limit.
+spec fn Tile.is_only_warmed_up_to(self, limit: F64, earlier: Tile) -> Bool {
+  identical(self, earlier)
+    or (identical(self, Tile { ..earlier, core: @core }) and earlier.core <= @core <= limit)
+}
+
+pub spec fn Stone.is_only_warmed_up_to(self, limit: F64, earlier: Stone) -> Bool {
+  @tiles.size == earlier.tiles.size
+    and every i, tile in @tiles { tile.is_only_warmed_up_to(limit, earlier.tiles[i]) }
 }
 
 // Returns a stone that has soaked in the chamber's heat.
@@ -194,16 +206,50 @@ pub fn Stone.finish_step(edit self, edit chamber: Chamber) {
 // Offers each core an equal share of `joules`. It takes no more than brings it to `limit`, and no
 // other gets what it leaves. Returns how much of the offer was taken, from 0 to 1.
 pub fn Stone.heat_cores(edit self, joules: F64, limit: F64) -> F64 {
+  require 0.01 <= joules <= 1e20, 0.0 <= limit <= 600.0
+
+  claim @is_only_warmed_up_to(limit, old self)
+  claim 0.0 <= result <= 1.0
+
   rise = joules / (F64(@tiles.size) * tile_area * @core_capacity)
   var shares = 0.0
-  for edit tile in @tiles {
-    if tile.core < limit {
-      shares += min((limit - tile.core) / rise, 1.0)
-      tile.core = min(tile.core + rise, limit)
-    }
+  for done, edit tile in @tiles {
+    invariant 0.0 <= shares <= F64(done)
+    invariant @is_only_warmed_up_to(limit, old self)
+    invariant every i in done..@tiles.size { identical(@tiles[i], (old @tiles)[i]) }
+
+    share = tile.heat_core(rise, limit)
+    proof rounding_stays_within(shares, share, done)
+    shares += share
   }
 
   shares / F64(@tiles.size)
+}
+
+// Returns how much of the rise it took, from 0 to 1.
+fn Tile.heat_core(edit self, rise: F64, limit: F64) -> F64 {
+  require 1e-12 <= rise <= 1e24, 0.0 <= limit <= 600.0
+
+  claim @is_only_warmed_up_to(limit, old self)
+  claim 0.0 <= result <= 1.0
+
+  if not (@core < limit) { return 0.0 }
+  share = min((limit - @core) / rise, 1.0)
+  @core = min(@core + rise, limit)
+  share
+}
+
+// However it's rounded, a total of fractions is no more than their number.
+pub proof fn rounding_stays_within(total: F64, fraction: F64, count: Int) {
+  claim if 0 <= count < 1 << 50 and 0.0 <= total <= F64(count) and 0.0 <= fraction <= 1.0 {
+    0.0 <= total + fraction <= F64(count + 1)
+  }
+
+  if 0 <= count < 1 << 50 and 0.0 <= total <= F64(count) and 0.0 <= fraction <= 1.0 {
+    prove F64(count) + 1.0 == F64(count + 1)
+    prove total + fraction <= F64(count) + fraction
+    prove F64(count) + fraction <= F64(count) + 1.0
+  }
 }
 
 fn Stone.spread(edit self, first: Size, second: Size) {
