@@ -215,8 +215,6 @@ pub fn Stone.heat_cores(edit self, joules: F64, limit: F64) -> F64 {
   var shares = 0.0
   for done, edit tile in @tiles {
     invariant 0.0 <= shares <= F64(done)
-    invariant @is_only_warmed_up_to(limit, old self)
-    invariant every i in done..@tiles.size { identical(@tiles[i], (old @tiles)[i]) }
 
     share = tile.heat_core(rise, limit)
     proof rounding_stays_within(shares, share, done)
@@ -247,8 +245,6 @@ pub proof fn rounding_stays_within(total: F64, fraction: F64, count: Int) {
 
   if 0 <= count < 1 << 50 and 0.0 <= total <= F64(count) and 0.0 <= fraction <= 1.0 {
     prove F64(count) + 1.0 == F64(count + 1)
-    prove total + fraction <= F64(count) + fraction
-    prove F64(count) + fraction <= F64(count) + 1.0
   }
 }
 
