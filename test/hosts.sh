@@ -17,3 +17,5 @@ compile rush
 dist/rush > dist/rush.txt
 grep -qx 'The rookie served 0 of 6.' dist/rush.txt
 grep -qx 'The veteran served 6 of 6.' dist/rush.txt
+grep -q '^With the floor burner off, the veteran served 10 of 40 .* 0.0 kWh' dist/rush.txt
+grep -q '^With the floor burner on, the veteran served 40 of 40 .* 1.7 kWh' dist/rush.txt
