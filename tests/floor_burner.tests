@@ -108,3 +108,13 @@ test "the meter never rounds up past what the watts allow" {
     expect oven.floor_joules() == F64(floor_watts * step * 100) / 1000.0
   }
 }
+
+test "the weakest burner under the most stone, and the strongest under the least, don't panic" {
+  (side, stone_thickness, floor_watts, joules) =
+    each((5000, 500, 1, 0.1), (100, 10, Int.max_value(), 27_000.0))
+
+  layout = Layout { ..heated_deck(600), floor: :round(side), door_width: 100 }
+  var oven = Oven.new(Layout { ..layout, stone_thickness, floor_watts })
+  oven.advance(100)
+  expect is_near(oven.floor_joules(), joules, 1e-9)
+}
