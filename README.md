@@ -10,7 +10,8 @@ temperatures and the best free place for the next pizza.
     out/rush
 
 In this demo two cooks work the same rush, and it draws the floor that each leaves behind. The rookie
-keeps using one spot, and each base comes out paler than the last.
+keeps using one spot, and each base comes out paler than the last. Then the veteran works 40 orders on
+a deck, and gets 10 of them ready with the floor burner off, and all 40 with it on.
 
 ## Calling it
 This bakes one pizza, and builds in the same way as the demo.
@@ -23,6 +24,7 @@ int main(void) {
     .floor = {.kind = oven_Floor_rectangular, .rectangular = {.width = 900, .depth = 640}},
     .stone_thickness = 30, .door_width = 400,
     .thermostat = 300, .spare_watts = 3000, .room_temperature = 20,
+    .floor_watts = 3000, .floor_dial = 300,  // Leave these out for no floor burner.
   };
   oven_Topping wedges[] = {{.grams = 40, .moisture = 65}, {40, 65}, {40, 65}, {40, 65}};
   oven_Recipe recipe = {
@@ -59,6 +61,8 @@ int main(void) {
 |-|-|
 | `new` | Builds a heated oven with a rectangular or round floor, and any number of fires |
 | `open_door`, `close_door` | An open door drains the air, and chills the front of the floor |
+| `set_top_dial`, `set_floor_dial` | Set a dial at any time, to 100 to 600 °C for the top and 0 to 600 for the floor |
+| `top_dial`, `floor_dial`, `floor_joules` | Report the dials, and the heat that the floor burner has given so far |
 | `load`, `turn`, `move`, `take_out` | Handle a pizza through the open door, or say why they can't |
 | `advance` | Lets 0 to 3,600,000 milliseconds pass, and refuses any other number |
 | `pizza`, `all_pizzas` | Report place, angle and doneness, with each wedge's browning and water |
@@ -69,6 +73,10 @@ Lengths are in millimeters, with x from the left wall and y from the door. Tempe
 degrees Celsius. Browning runs from 0 (raw) through about 50 (golden) to 100 (charcoal). out/oven.h
 gives each field's meaning and range. Free the oven, reports and maps with their `oven_drop_…`
 functions, and don't use an oven on one thread while another changes it.
+
+The top dial starts at the layout's `thermostat`, and the air and the stone start at that heat. The
+floor burner then warms the stone's body toward the floor dial, as fast as its watts allow. Hot stone
+can keep the air above the top dial, since the top burner can do no less than go off.
 
 A wedge browns evenly, by the average of its heat, so use eight wedges or more beside a fire. With
 fewer, a pizza can be called ready when its fire side would have burnt.
@@ -87,6 +95,8 @@ before any other reason is looked for, and nothing changes.
 | `new` | `oven_BadLayout_out_of_range` | `failed.out_of_range.kind`, an `oven_LayoutField_…` |
 | `load`, `best_place` | `oven_Refusal_bad_recipe` | `failed.bad_recipe.kind`, an `oven_RecipeField_…` |
 | `advance` | `oven_Refusal_bad_milliseconds` | |
+| `set_top_dial` | `oven_Refusal_bad_top_dial` | |
+| `set_floor_dial` | `oven_Refusal_bad_floor_dial` | |
 
 A field of a fire or a topping comes with its position in the list, from 0, as in
 `failed.bad_recipe.topping_moisture`. Of several bad fields, the first in oven.h's order is named.
@@ -113,8 +123,15 @@ Good pointers, true list sizes and a known kind of floor are still your duty.
 - A pizza goes in with no browning, at an angle of 0, and with an id that its oven has never used.
 - Turning or moving a pizza gives it the angle or the place that was asked for, and keeps each
   wedge's heat, water and browning. The stone under each wedge is then looked up again.
-- Handling a pizza leaves the other pizzas, the stone, the air, the door and the time as they were.
-  Opening or closing the door changes only the door.
+- Handling a pizza leaves the other pizzas, the stone, the air, the door, the dials, the meter and the
+  time as they were. Opening or closing the door changes only the door.
+- A dial's setting is refused exactly when it's out of range, and the refusal names that dial.
+  Otherwise the dial reads as it was set, and nothing else changes: no temperature and no pizza.
+  Passing time turns neither dial.
+- The floor burner's meter is never negative, and never more than its watts allow in the time that
+  has passed, for an oven's first three million years.
+- The floor burner's part of a step changes only the stone's body, and never cools any of it or heats
+  it past the floor dial. With 0 watts it changes no stone. How much it gives is only tested.
 - The frame rate makes no difference. `advance` runs one step of baking for each 100 ms, and keeps
   the rest for the next call, so two calls leave exactly the same oven as one for their total, or
   as any other two with that total.
@@ -131,14 +148,18 @@ The one from `stet build` lists them all as not proved, since that command doesn
 
 **Only tested:**
 - All that a step of baking does: cold spots and their recovery, the stone's thickness, fires, the
-  door, boiling and the pace of browning. The same goes for the temperatures and water that are
-  reported. These are compared with a slow, plain version in tests/plain.tests, on small floors, on
-  ones of a meter or so with wide doors and pizzas of 300 to 500 mm, and for a second on the largest.
-  That has the same physics, and the constants in both are plausible, and not measured.
+  door, both burners, the walls, boiling and the pace of browning. The same goes for the temperatures
+  and water that are reported. These are compared with a slow, plain version in tests/plain.tests, on
+  small floors, on ones of a meter or so with wide doors and pizzas of 300 to 500 mm, and for a second
+  on the largest. That has the same physics, and the constants in both are plausible, and not measured.
+- That the floor burner's meter is the heat that the stone really got from it.
+- That an oven with no floor burner, whose top dial is left alone, bakes as it did before there were
+  dials. The tests keep some of those answers.
 - That values that are in range never cause a panic while building, loading, baking or finding a
   place.
 - That the stone that's looked up for a wedge is really under it, and is what heats it.
-- That a closed oven with no burner neither makes nor loses heat.
+- That a closed oven with no spare watts and no floor burner, whose top dial is left alone, neither
+  makes nor loses heat.
 - That a place's score says how close all the stone under the pizza is to the recipe's ideal.
   It's worked out on 20 mm tiles, so the best place can reach a little way onto a cold spot.
 - Which reason is given when a layout that's in range is refused, when a turn or a take-out is
