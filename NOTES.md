@@ -1,15 +1,14 @@
 # Notes
 
 ## Open questions
-1. **Should the air be pushed above the top dial even in an oven with no floor burner, whose top dial
-   is left alone?** The rule for the top burner says so, and rule 15 says not. They only clash when
-   something far hotter than the air, such as a charred pizza, is moved away from a fierce fire. Rule
-   15 wins for now, so that heat is lost, as it always was. Dropping `fixed_setting` from
-   src/chamber.stet would change that.
+1. **What should happen if another pizza is in the way of one that's put back?** The ticket says that
+   it goes back just where it lay, and rule 1 says that pizzas never overlap. Rule 1 wins, so it's
+   refused with `hits_pizza`, and is still remembered. The cook can move the other pizza and try again,
+   but taking that one out forgets the first. The alternative is to let the game give another place.
 
 ## Rules that must always hold
 1. Pizzas never overlap each other, a fire or a wall.
-2. Browning never reverses.
+2. Browning never reverses, even in a pizza that comes out and goes back.
 3. Turning or moving a pizza carries each wedge's history with it, and each wedge is then heated
    where it lies.
 4. A pizza is called ready exactly when every wedge meets the recipe's limits for both base and top.
@@ -32,6 +31,11 @@
 14. Setting a dial changes no temperature and no pizza. Heat only follows as time passes.
 15. An oven with no floor burner, whose top dial is left alone, gives the answers that it gave before
     there were dials, as quickly.
+16. With no floor burner and the top dial left alone, the air never goes above that dial.
+17. Taking a pizza out and putting it back, with no time or action between, changes nothing about how
+    any pizza bakes.
+18. A pizza that's put back is the very one that came out, and is never in the oven twice.
+19. A game that never puts a pizza back gets the answers that it got before it could.
 
 ## Other rules
 - No value is adjusted to fit its range. One that's out of range is reported before any other reason,
@@ -48,7 +52,14 @@
   odd diameter can't quite touch a straight wall.
 - Actions take no time, and nothing blocks the peel's way to a free place. The game decides how long
   the door stays open.
-- A pizza that's taken out can't be put back.
+- The pizza that was taken out last can be put back by its id, any number of times. Only taking out
+  another forgets it. It goes back where it lay, at the angle it had, with the same recipe and the heat,
+  water and browning that it came out with.
+- A pizza that's out neither bakes nor cools, isn't reported, and can't be turned, moved or taken out.
+  Its place isn't kept for it, so another can be loaded or moved there, and `best_place` may suggest it.
+- Putting back is refused first for a shut door, then for any id but the remembered pizza's, and then
+  for a pizza that's in the way. Of several in the way, the one that was loaded first is named.
+- Pizzas are listed in the order that they were first loaded.
 - A pizza with any burnt base or top is called burnt, even if other parts are still raw.
 - A wedge browns evenly, by the average of its heat, so fewer wedges show less unevenness. A pizza
   may have just one, and can then be ready where the same pizza in eight would be burnt.
@@ -65,7 +76,8 @@
   meter of floor and each degree that it's above the room. At the dial, the burner holds the air there
   if it can, but a floor that gives more than the walls lose pushes the air above it.
 - The top dial counts as left alone until a step of baking finds it at another setting than the
-  layout's. Until then, the air in an oven with no floor burner never goes above it.
+  layout's. Until then, in an oven with no floor burner, heat that would push the air above the
+  layout's setting is lost. The air has no other ceiling.
 - A fire's extra heat follows the air, and not the top dial.
 - The best place is the free one whose stone is closest all over to the recipe's ideal temperature,
   and not the hottest. A tie goes to the place that's farthest from the floor's middle, to the
