@@ -44,8 +44,10 @@ pub type Oven {
   chamber: Chamber,
   stone: Stone,
   floor_burner: FloorBurner,
-  // In the order that they were loaded.
+  // In the order that they were first loaded.
   pizzas: List<Pizza> = [],
+  // The pizza that was taken out last, just as it came out, unless it has been put back.
+  last_out: Pizza? = none,
   next_id: PizzaId = 1,
   // Time that has passed, but doesn't yet add up to a step.
   leftover_milliseconds: Int where 0 <= it < step_milliseconds = 0,
@@ -326,7 +328,7 @@ export fn Oven.move(edit self, id: PizzaId, center: Point) fails Refusal {
   @pizzas[index].move(place, @stone)
 }
 
-// Takes a pizza out for good, and returns how it turned out.
+// Takes a pizza out, and returns how it turned out. It can be put back until another is taken out.
 export fn Oven.take_out(edit self, id: PizzaId) -> PizzaReport fails Refusal {
   // Browning never reverses.
   claim @carries_on_from(old self)
@@ -342,7 +344,25 @@ export fn Oven.take_out(edit self, id: PizzaId) -> PizzaReport fails Refusal {
     }
   }
 
-  @pizzas.remove(@reach(id)).report()
+  pizza = @pizzas.remove(@reach(id))
+  report = pizza.report()
+  @last_out = pizza
+  report
+}
+
+// Puts back the pizza that was taken out last, just where it lay and as it came out. A shut door is
+// reported first, then any other id, and then a pizza that's now in the way.
+export fn Oven.put_back(edit self, id: PizzaId) fails Refusal {
+  // Browning never reverses.
+  claim @carries_on_from(old self)
+
+  if not @chamber.is_door_open { fail :door_closed }
+  pizza = @last_out else fail :no_such_pizza
+  if pizza.id != id { fail :no_such_pizza }
+  _ = @free_place(pizza.place.center(), pizza.place.diameter)
+
+  @pizzas.insert(@pizzas.partition_point(other => other.id < id), pizza)
+  @last_out = none
 }
 
 // Lets 0 to 3,600,000 milliseconds pass, and refuses any other number. It makes no difference how
@@ -446,7 +466,7 @@ export fn Oven.pizza(self, id: PizzaId) -> PizzaReport? {
   @pizzas[try @find(id)].report()
 }
 
-// Returns how every pizza is doing, in the order that they were loaded.
+// Returns how every pizza in the oven is doing, in the order that they were first loaded.
 export fn Oven.all_pizzas(self) -> List<PizzaReport> {
   claim result.size == @pizzas.size
   claim every i, pizza in @pizzas { pizza.is_described_by(result[i]) }
