@@ -29,6 +29,7 @@ pub type PlainOven {
   pub floor_dial: Int,
   floor_joules: F64 = 0.0,
   was_top_dial_turned: Bool = false,
+  // Every pizza that was ever loaded. One that's out is left as it is, until it's reported again.
   pizzas: Map<Int, List<Slice>> = Map(),
   milliseconds: Int = 0,
 }

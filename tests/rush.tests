@@ -6,6 +6,7 @@ import ../src/energy { cores, joules_by_part }
 import ../src/input { Circle, Fire, Layout, Rectangle }
 import ../src/input_samples { recipe_input }
 import ../src/layout { FloorDial, Percent, RoomTemperature, StoneThickness, TopDial, Watts }
+import ../src/pizza { PizzaReport }
 import ../src/recipe { Recipe, Topping }
 import ../src/samples { at, is_near, margherita }
 import ./plain { PlainOven }
@@ -34,6 +35,7 @@ type Action =
   | turn(Id, Int)
   | move(Id, u8, u8)
   | take_out(Id)
+  | put_back(Id)
   | wait(Milliseconds, Bool)
   | set_top_dial(TopDial)
   | set_floor_dial(FloorDial)
@@ -79,6 +81,7 @@ fn act(edit oven: Oven, action: Action, frame: Size) {
     :turn(id, degrees) => oven.turn(id, degrees) catch _ {}
     :move(id, x, y) => oven.move(id, at(50 + Int(x), 50 + Int(y))) catch _ {}
     :take_out(id) => { _ = oven.take_out(id) } catch _ {}
+    :put_back(id) => oven.put_back(id) catch _ {}
     :wait(milliseconds, is_closed) => {
       if is_closed { oven.close_door() }
       for _ in 0..milliseconds / frame { oven.advance(frame) }
@@ -97,9 +100,71 @@ test "the frame rate makes no difference" (build: Build, actions: List<Action>, 
     act(edit jerky, action, frame: 60_000)
   }
 
-  expect smooth.all_pizzas() == jerky.all_pizzas() and smooth.floor_map() == jerky.floor_map()
-  expect smooth.air_temperature() == jerky.air_temperature()
-  expect smooth.floor_joules() == jerky.floor_joules()
+  expect_alike(smooth, jerky)
+}
+
+fn expect_alike(one: Oven, other: Oven) {
+  expect one.all_pizzas() == other.all_pizzas() and one.floor_map() == other.floor_map()
+  expect one.air_temperature() == other.air_temperature()
+  expect one.floor_joules() == other.floor_joules()
+}
+
+// Generated actions seldom load enough pizzas for one to be in another's way.
+fn Build.crowded_oven(self) -> Oven {
+  var oven = @oven()
+  for _ in 0..3 { act(edit oven, :load(margherita(), 100), frame: 60_000) }
+  oven
+}
+
+test "taking pizzas out and putting them straight back changes no bake" (
+  build: Build,
+  actions: List<Action>,
+) {
+  var calm = build.crowded_oven(), anxious = build.crowded_oven()
+  for action in actions {
+    // Each peek forgets the pizza that was out, so only the calm cook could put that back.
+    if action is :put_back(_) { continue }
+    for pizza in anxious.all_pizzas() {
+      _ = anxious.take_out(pizza.id)
+      anxious.put_back(pizza.id)
+    }
+
+    act(edit calm, action, frame: 60_000)
+    act(edit anxious, action, frame: 60_000)
+    expect_alike(calm, anxious)
+  }
+}
+
+test "the last pizza out can go back as it was, after any action that leaves its place free" (
+  build: Build,
+  first_out: Id,
+  actions: List<Action>,
+) {
+  var oven = build.crowded_oven(), last_out: PizzaReport? = none
+  for action in [Action.take_out(first_out)][..] + actions {
+    if action is :take_out(id) and oven.pizza(id) is some(pizza) { last_out = pizza }
+    act(edit oven, action, frame: 60_000)
+    if action is :put_back(id) and last_out?.id == id and oven.pizza(id) is not none {
+      last_out = none
+    }
+
+    for id in 0..=oven.next_id {
+      var trial = copy oven
+      others = oven.all_pizzas()
+      if not (last_out is some(pizza) and pizza.id == id) {
+        expect trial.put_back(id) fails :no_such_pizza
+        continue
+      }
+
+      pizza = last_out else panic("it has this id")
+      if others.first_where(other => other.place.overlaps(pizza.place)) is some(obstacle) {
+        expect trial.put_back(id) fails :hits_pizza(named) and named == obstacle.id
+      } else {
+        trial.put_back(id)
+        expect trial.all_pizzas() == (others + [pizza]).sorted_by(each => each.id)
+      }
+    }
+  }
 }
 
 test "nothing gets colder than ice or hotter than the fire, and no topping gets wetter" (
@@ -251,6 +316,8 @@ test "the heat agrees with a plain version through a whole rush" {
     :move(1, 120, 45),
     :load(uneven, 100),
     :turn(3, -70),
+    :take_out(1),
+    :put_back(1),
   ]
 
   actions = handling.flat_map(action => [action, :wait(3_030, false), :wait(14_020, true)])

@@ -77,6 +77,12 @@ static int64_t load_at_best(oven_Oven *oven, const oven_Recipe *recipe) {
   return loaded.ok;
 }
 
+static void take_out(oven_Oven *oven, int64_t id) {
+  oven_PizzaReportOrRefusal served = oven_Oven_take_out(oven, id);
+  EXPECT(served.kind == oven_PizzaReportOrRefusal_ok);
+  oven_drop_PizzaReport(&served.ok);
+}
+
 static void test_one_bake(void) {
   oven_Oven oven = build(&deck);
   int64_t id = load_at_best(&oven, &margherita);
@@ -98,6 +104,37 @@ static void test_one_bake(void) {
   EXPECT(oven_Oven_floor_temperature(&oven, &(oven_Point){320, 320}).value < 250);
   EXPECT(!oven_Oven_pizza(&oven, id).is_some);
   oven_drop_PizzaReport(&served.ok);
+  oven_drop_Oven(&oven);
+}
+
+static void test_put_back(void) {
+  oven_Oven oven = build(&deck);
+  int64_t id = load_at_best(&oven, &margherita);
+  oven_Oven_advance(&oven, 250000);
+  oven_PizzaReportOrRefusal pale = oven_Oven_take_out(&oven, id);
+  EXPECT(pale.kind == oven_PizzaReportOrRefusal_ok && pale.ok.doneness == oven_Doneness_underdone);
+  double base = pale.ok.wedges.data[0].base;
+  oven_Point center = {pale.ok.place.x, pale.ok.place.y};
+  oven_drop_PizzaReport(&pale.ok);
+
+  int64_t unknown[] = {INT64_MIN, -1, 0, id + 1, INT64_MAX};
+  for (size_t i = 0; i < sizeof unknown / sizeof *unknown; i++) {
+    oven_NothingOrRefusal put = oven_Oven_put_back(&oven, unknown[i]);
+    EXPECT(put.kind == oven_NothingOrRefusal_failed && put.failed.kind == oven_Refusal_no_such_pizza);
+  }
+
+  oven_IntOrRefusal other = oven_Oven_load(&oven, &margherita, &center);
+  EXPECT(other.kind == oven_IntOrRefusal_ok);
+  oven_NothingOrRefusal blocked = oven_Oven_put_back(&oven, id);
+  EXPECT(blocked.kind == oven_NothingOrRefusal_failed);
+  EXPECT(blocked.failed.kind == oven_Refusal_hits_pizza && blocked.failed.hits_pizza == other.ok);
+
+  oven_Point opposite = {640 - center.x, 640 - center.y};
+  EXPECT(oven_Oven_move(&oven, other.ok, &opposite).kind == oven_NothingOrRefusal_ok);
+  EXPECT(oven_Oven_put_back(&oven, id).kind == oven_NothingOrRefusal_ok);
+  oven_PizzaReportList all = oven_Oven_all_pizzas(&oven);
+  EXPECT(all.size == 2 && all.data[0].id == id && all.data[0].wedges.data[0].base == base);
+  oven_drop_PizzaReportList(&all);
   oven_drop_Oven(&oven);
 }
 
@@ -343,6 +380,8 @@ static void test_largest_oven(void) {
   oven_PizzaReportOrRefusal served = oven_Oven_take_out(&oven, id);
   EXPECT(served.kind == oven_PizzaReportOrRefusal_ok && served.ok.place.x == 2500);
   oven_drop_PizzaReport(&served.ok);
+  EXPECT(oven_Oven_put_back(&oven, id).kind == oven_NothingOrRefusal_ok);
+  take_out(&oven, id);
 
   recipe.diameter = 100;
   recipe.start_temperature = 60;  // Warm dough starts to brown at once.
@@ -353,6 +392,12 @@ static void test_largest_oven(void) {
 
   load_at_best(&oven, &recipe);
   EXPECT(!best_place(&oven, &recipe).is_some);
+  EXPECT(oven_Oven_put_back(&oven, id).kind == oven_NothingOrRefusal_failed);
+  for (int64_t small = id + 1; small <= id + 2500; small++) {
+    take_out(&oven, small);
+    EXPECT(oven_Oven_put_back(&oven, small).kind == oven_NothingOrRefusal_ok);
+  }
+
   oven_Oven_advance(&oven, 10000);
 
   oven_PizzaReportList all = oven_Oven_all_pizzas(&oven);
@@ -422,6 +467,7 @@ int main(void) {
   test_bad_layout();
   test_open_door();
   test_one_bake();
+  test_put_back();
   test_recipe_ranges();
   test_layout_ranges();
   test_limits();
