@@ -70,16 +70,33 @@ pub type Oven {
   }
   claim every pizza in @pizzas { pizza.id < @next_id }
 
-// Browning never reverses, the layout stays the same, and the next id never goes back.
+  // The pizza that's out isn't also in, and only another pizza can keep it from its place.
+  claim if @last_out is some(out) {
+    out.id < @next_id and every pizza in @pizzas { pizza.id != out.id }
+  }
+  claim if @last_out is some(out) {
+    is_clear(out.place, @layout)
+      and out.place.diameter == out.recipe.diameter
+      and out.is_heated_where_it_lies(@stone.columns)
+  }
+
+// Browning never reverses, in the oven or out of it. The layout stays the same, and the next id
+// never goes back.
 //
 // Each export that edits an oven claims this, and test/header.sh fails if one doesn't. A `claim
 // every method` would be shorter, but oven.h lists one as not proved even when it is.
 spec fn Oven.carries_on_from(self, earlier: Oven) -> Bool {
-  identical(@layout, earlier.layout) and @next_id >= earlier.next_id and every after in @pizzas {
-    every before in earlier.pizzas {
-      if after.id == before.id { after.is_no_paler_than(before) }
-    }
-  }
+  identical(@layout, earlier.layout)
+    and @next_id >= earlier.next_id
+    and every after in @pizzas { earlier.has_no_darker_past_of(after) }
+    and if @last_out is some(after) { earlier.has_no_darker_past_of(after) }
+}
+
+// If it has that pizza, whether in or out, no face of it is darker than in `after`.
+spec fn Oven.has_no_darker_past_of(self, after: Pizza) -> Bool {
+  every before in @pizzas {
+    if after.id == before.id { after.is_no_paler_than(before) }
+  } and if @last_out is some(before) and after.id == before.id { after.is_no_paler_than(before) }
 }
 
 // The disc is on the floor, and in no fire.
@@ -335,11 +352,12 @@ export fn Oven.take_out(edit self, id: PizzaId) -> PizzaReport fails Refusal {
 
   claim succeeds == old (@chamber.is_door_open and @pizzas.any(pizza => pizza.id == id))
   claim if fails { identical(self, old self) }
-  claim @differs_only_in_pizzas(old self)
+  claim identical(self, Oven { ..old self, pizzas: @pizzas, last_out: @last_out })
 
   claim every i, pizza in old @pizzas {
     if succeeds and pizza.id == id {
       pizza.is_described_by(result)
+        and identical(@last_out, pizza)
         and identical(@pizzas, (old @pizzas)[..i] + (old @pizzas)[i + 1..])
     }
   }
@@ -356,6 +374,33 @@ export fn Oven.put_back(edit self, id: PizzaId) fails Refusal {
   // Browning never reverses.
   claim @carries_on_from(old self)
 
+  claim succeeds
+    == old (@chamber.is_door_open
+      and @last_out is some(out)
+      and out.id == id
+      and every pizza in @pizzas { are_apart(pizza.place, out.place) })
+
+  claim if fails { identical(self, old self) }
+  claim if fails refusal {
+    if not @chamber.is_door_open {
+      refusal is :door_closed
+    } else if @last_out is some(out) and out.id == id {
+      refusal is :hits_pizza(_) and @is_fair(refusal, out.place.center(), out.place.diameter, none)
+    } else {
+      refusal is :no_such_pizza
+    }
+  }
+
+  claim identical(self, Oven { ..old self, pizzas: @pizzas, last_out: @last_out })
+
+  // It's the very one that came out, and the others are untouched.
+  claim if succeeds {
+    @last_out is none and any i in 0..@pizzas.size {
+      identical(old @last_out, @pizzas[i])
+        and identical(@pizzas[..i] + @pizzas[i + 1..], old @pizzas)
+    }
+  }
+
   if not @chamber.is_door_open { fail :door_closed }
   pizza = @last_out else fail :no_such_pizza
   if pizza.id != id { fail :no_such_pizza }
@@ -363,6 +408,19 @@ export fn Oven.put_back(edit self, id: PizzaId) fails Refusal {
 
   @pizzas.insert(@pizzas.partition_point(other => other.id < id), pizza)
   @last_out = none
+}
+
+// A pizza that's taken out can always go straight back. That leaves just the same oven, but for
+// forgetting any that was out before. This is only here to be proved.
+pub fn putting_back_undoes_taking_out(oven: Oven, id: PizzaId) -> ProofOnly<Bool> {
+  require oven.chamber.is_door_open and oven.pizzas.any(pizza => pizza.id == id)
+
+  claim succeeds and result
+
+  var after = copy oven
+  _ = after.take_out(id)
+  after.put_back(id)
+  proof_only(identical(after, Oven { ..oven, last_out: none }))
 }
 
 // Lets 0 to 3,600,000 milliseconds pass, and refuses any other number. It makes no difference how
@@ -385,6 +443,9 @@ export fn Oven.advance(edit self, milliseconds: Int) fails Refusal {
   claim if succeeds {
     identical(after_steps((old self).contents(), time / step_milliseconds), @contents())
   }
+
+  // The pizza that's out neither bakes nor cools, and isn't forgotten.
+  claim identical(@last_out, old @last_out)
 
   claim @next_id == old @next_id and @chamber.is_door_open == old @chamber.is_door_open
   claim @top_dial() == (old self).top_dial() and @floor_dial() == (old self).floor_dial()
