@@ -161,6 +161,10 @@ spec fn Oven.contents(self) -> Contents? {
   Contents { pizzas: @pizzas, stone: @stone, chamber: @chamber, floor_burner: @floor_burner }
 }
 
+// An oven with no floor burner starts like this, and stays so until a step of baking finds its top
+// dial turned. `new` and `advance` claim that, and the other exports claim to leave the cap alone.
+spec fn Oven.has_capped_air(self) -> Bool { @chamber.is_capped_at(@layout.thermostat) }
+
 spec fn Oven.steps_baked(self) -> Int { @floor_burner.age.steps }
 
 spec fn Oven.steps_in(self, milliseconds: Int) -> Int {
@@ -188,6 +192,7 @@ export fn Oven.new(layout: Layout) -> Oven fails BadLayout {
       and result.steps_baked() == 0
       and result.top_dial() == layout.thermostat
       and result.floor_dial() == layout.floor_dial
+      and result.has_capped_air() == (layout.floor_watts == 0)
   }
 
   checked = layout.checked() catch field { fail :out_of_range(field) }
@@ -447,6 +452,12 @@ export fn Oven.advance(edit self, milliseconds: Int) fails Refusal {
   // The pizza that's out neither bakes nor cools, and isn't forgotten.
   claim identical(@last_out, old @last_out)
 
+  // The air stays capped for as long as the top dial is left alone.
+  spec stays_capped =
+    (old self).has_capped_air() and (old self).top_dial() == old @layout.thermostat
+
+  claim if stays_capped { @has_capped_air() }
+
   claim @next_id == old @next_id and @chamber.is_door_open == old @chamber.is_door_open
   claim @top_dial() == (old self).top_dial() and @floor_dial() == (old self).floor_dial()
   claim @pizzas.size == old @pizzas.size
@@ -586,7 +597,14 @@ export fn Oven.floor_joules(self) -> F64 {
 }
 
 // Returns the temperature of the air and the dome, in degrees Celsius.
-export fn Oven.air_temperature(self) -> F64 { @chamber.temperature }
+export fn Oven.air_temperature(self) -> F64 {
+  claim identical(result, @chamber.temperature)
+
+  // With no floor burner and the top dial left alone, it's never above that dial.
+  claim if @has_capped_air() { not (result > F64(@layout.thermostat)) }
+
+  @chamber.temperature
+}
 
 // Returns the temperature of the stone's surface in degrees Celsius, or none off the floor.
 export fn Oven.floor_temperature(self, point: Point) -> F64? {

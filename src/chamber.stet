@@ -34,6 +34,11 @@ pub type Chamber {
   // finishes, so it doesn't matter who is served first.
   given: F64 = 0.0,
 }
+  claim if @fixed_setting is some(setting) { not (@temperature > F64(setting)) }
+
+pub spec fn Chamber.is_capped_at(self, setting: Int) -> Bool {
+  @fixed_setting is some(fixed) and fixed == setting
+}
 
 pub spec fn Chamber.differs_only_in_door(self, earlier: Chamber) -> Bool {
   identical(self, Chamber { ..earlier, is_door_open: @is_door_open })

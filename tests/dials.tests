@@ -122,6 +122,22 @@ test "with no floor burner and the top dial left alone, the air never goes above
   }
 }
 
+test "a glowing pizza that's put back only pushes the air up if there's a floor burner" {
+  floor_watts = each(0, 1)
+  var oven = with_glowing_pizza(floor_watts)
+  oven.open_door()
+  _ = oven.take_out(1)
+  oven.close_door()
+  oven.advance(60_000)
+  expect oven.air_temperature() == 600.0
+
+  oven.open_door()
+  oven.put_back(1)
+  oven.close_door()
+  oven.advance(500)
+  expect oven.air_temperature() >= 600.0 and (oven.air_temperature() > 600.0) == (floor_watts > 0)
+}
+
 test "with a floor burner, or a top dial that has been turned, the same pizza pushes the air up" {
   floor_watts = each(0, 1)
   var oven = with_glowing_pizza(floor_watts)
