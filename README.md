@@ -64,6 +64,7 @@ int main(void) {
 | `set_top_dial`, `set_floor_dial` | Set a dial at any time, to 100 to 600 °C for the top and 0 to 600 for the floor |
 | `top_dial`, `floor_dial`, `floor_joules` | Report the dials, and the heat that the floor burner has given so far |
 | `load`, `turn`, `move`, `take_out` | Handle a pizza through the open door, or say why they can't |
+| `put_back` | Puts back the pizza that was taken out last, given its id, or says why it can't |
 | `advance` | Lets 0 to 3,600,000 milliseconds pass, and refuses any other number |
 | `pizza`, `all_pizzas` | Report place, angle and doneness, with each wedge's browning and water |
 | `floor_temperature`, `floor_map`, `air_temperature` | Report the heat |
@@ -76,7 +77,15 @@ functions, and don't use an oven on one thread while another changes it.
 
 The top dial starts at the layout's `thermostat`, and the air and the stone start at that heat. The
 floor burner then warms the stone's body toward the floor dial, as fast as its watts allow. Hot stone
-can keep the air above the top dial, since the top burner can do no less than go off.
+can keep the air above the top dial, since the top burner can do no less than go off. With no floor
+burner and the top dial left alone, the air never goes above that dial.
+
+A pizza that's put back goes just where it lay, at the same angle, and bakes on from how it came out.
+**However long it's out, it neither bakes nor cools.** Only one is remembered, so taking out another
+forgets it for good. Its place isn't kept for it, and `best_place` may suggest it for the next pizza.
+`put_back` is refused with `oven_Refusal_door_closed`, then with `oven_Refusal_no_such_pizza` for any
+other id, and then with `oven_Refusal_hits_pizza` if another pizza is in the way. In that case the cook
+can move that one, and try again.
 
 A wedge browns evenly, by the average of its heat, so use eight wedges or more beside a fire. With
 fewer, a pizza can be called ready when its fire side would have burnt.
@@ -107,7 +116,7 @@ Good pointers, true list sizes and a known kind of floor are still your duty.
 ## How sure it is
 **Proved,** for every call that returns:
 - Pizzas never overlap each other, a fire or a wall.
-- Browning never reverses.
+- Browning never reverses, even in a pizza that comes out and goes back.
 - A pizza is called ready exactly when every wedge is within the recipe's limits for both base and
   top, and burnt exactly when a base or a top is over its limit. Each wedge's base and top are
   reported with their true browning, and judged by the same limits.
@@ -123,11 +132,21 @@ Good pointers, true list sizes and a known kind of floor are still your duty.
 - A pizza goes in with no browning, at an angle of 0, and with an id that its oven has never used.
 - Turning or moving a pizza gives it the angle or the place that was asked for, and keeps each
   wedge's heat, water and browning. The stone under each wedge is then looked up again.
-- Handling a pizza leaves the other pizzas, the stone, the air, the door, the dials, the meter and the
-  time as they were. Opening or closing the door changes only the door.
+- A pizza can be put back exactly when the door is open, it's the one that's remembered, and no other
+  is in its way. A refusal gives the first of those that's wrong. Taking a pizza out remembers it in
+  place of any other, and it's then kept unchanged until it goes back or another comes out.
+- A pizza that's put back is the very one that came out, with the same id, recipe, place, angle, heat,
+  water and browning. No pizza is in the oven twice, and they're listed in the order that they were
+  first loaded.
+- A pizza that's taken out can always go straight back. That leaves exactly the same oven, except
+  that any pizza that was out before is forgotten.
+- Handling a pizza leaves the others in the oven, the stone, the air, the door, the dials, the meter
+  and the time as they were. Opening or closing the door changes only the door.
 - A dial's setting is refused exactly when it's out of range, and the refusal names that dial.
   Otherwise the dial reads as it was set, and nothing else changes: no temperature and no pizza.
   Passing time turns neither dial.
+- With no floor burner, the air is never above the layout's `thermostat` for as long as each step of
+  baking finds the top dial at that setting.
 - The floor burner's meter is never negative, and never more than its watts allow in the time that
   has passed, for an oven's first three million years.
 - The floor burner's part of a step changes only the stone's body, and never cools any of it or heats
@@ -154,7 +173,8 @@ The one from `stet build` lists them all as not proved, since that command doesn
   on the largest. That has the same physics, and the constants in both are plausible, and not measured.
 - That the floor burner's meter is the heat that the stone really got from it.
 - That an oven with no floor burner, whose top dial is left alone, bakes as it did before there were
-  dials. The tests keep some of those answers.
+  dials, and that a game that never puts a pizza back gets the answers that it got before it could.
+  The tests keep some of those answers.
 - That values that are in range never cause a panic while building, loading, baking or finding a
   place.
 - That the stone that's looked up for a wedge is really under it, and is what heats it.
@@ -163,7 +183,7 @@ The one from `stet build` lists them all as not proved, since that command doesn
 - That a place's score says how close all the stone under the pizza is to the recipe's ideal.
   It's worked out on 20 mm tiles, so the best place can reach a little way onto a cold spot.
 - Which reason is given when a layout that's in range is refused, when a turn or a take-out is
-  refused, or when an id is unknown.
+  refused, or when a move is given an unknown id. Also which pizza is named when several are in the way.
 - From C: the largest oven, both ends of each range, leaks, and threads that read one oven.
 
 **Checked at run time:** the kind of floor that C passes in, and the library's own indexes and sums.
