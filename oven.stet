@@ -187,6 +187,7 @@ export fn Oven.new(layout: Layout) -> Oven fails BadLayout {
   claim if succeeds {
     layout.is_kept_in(result.layout)
       and result.pizzas.is_empty()
+      and result.last_out is none
       and not result.chamber.is_door_open
       and result.leftover_milliseconds == 0
       and result.steps_baked() == 0
