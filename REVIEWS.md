@@ -43,3 +43,43 @@ to be refused, and the others stay as they are. NOTES.md gives the rules.
    One that was open for 99 ms of every 100, for a minute, cost nothing.
 9. **Should charcoal ever be ready?** Browning stops at 100, so a recipe whose upper limits are 100 is
    still ready after an hour.
+
+## 2027-01-09, after the floor burner, the dials and putting back
+I read the code and its claims against SPEC.md and the last three tickets, and called the release
+from C. I tried:
+- 6,000 random layouts under the address sanitizer, with 150 actions in each that was built, values at
+  the ends of their ranges, and wild ids, turns, places and dials. I kept my own list of the pizzas,
+  and checked 14,000 put-backs and 7,000 blocked ones against it. A twin oven, with its time divided
+  differently and its pizzas taken out and put straight back, baked the same pizzas bit for bit.
+- 300 random rushes against the build from before the dials, and 300 against the one from before
+  putting back. The answers were the same bit for bit, and the speed was the same within noise.
+- The meter against heat worked out by hand, floor watts from 0 to the most that C can pass, both
+  dials beside a fire, and changing only the door's width, the wedges or the pizza's place.
+- README's example, its demo and its timings, and a door left open for 200 hours.
+
+### Bugs
+I found none.
+
+### For the owner to decide
+Each of these could be what you want. The deck and the margherita are those in README's example.
+1. **Should the place of a pizza that's out be kept for it?** This is NOTES.md's open question, but in
+   a full oven its way out, moving the other pizza, doesn't work. Bake six margheritas for 250 s, take
+   one out, and load the next order at the best place, which is the gap. Putting back is refused, and
+   no move of the new pizza frees the place. Taking any pizza out to make room forgets the first for
+   good. The game has to hold back the order itself, or `put_back` could take another place.
+2. **Should the floor burner be able to heat stone past its dial by way of a fire?** Rule 13 says that
+   it never heats stone past the floor dial, and directly it doesn't. But it warms the air, and a
+   fire's extra heat follows the air. Give the deck a top dial of 150, a floor dial of 400, 6000 floor
+   watts, and a 100 mm fire at (450, 590) with an extra heat of 100 and a reach of 300. In an hour the
+   stone at (450, 520) goes from 280 °C to 515, above both dials. With no floor burner it stays under 280.
+3. **Should a fire give the oven heat?** It has no watts of its own, and what it gives to the stone and
+   the pizzas is taken from the air. So an oven with a fire cools faster in a rush. With no spare or
+   floor watts, five margheritas of 200 s each at (450, 380) leave the air at 271 °C. With that fire,
+   at a reach of 500, they leave it at 246. Neither README.md nor NOTES.md says so.
+4. **Should an even pizza on even stone brown evenly?** Its wedges differ by how they lie on the 20 mm
+   tiles, and more so when they're small. After 400 s in the middle of the deck, a margherita's bases
+   run from 52.5 to 53.2 in eight wedges, and from 51.3 to 54.2 in 32. Those of a 100 mm one run from
+   56.5 to 58.9, and from 52.7 to 65.9. Narrow limits could fail a small pizza through no fault of the cook.
+5. **Should a pizza that has been out for long bake as if it were still hot?** The ticket asks for
+   this, and README.md says so. It does reward a bad habit: a margherita that's pulled at 250 s and
+   put back an hour later has darker bases after 100 s more (52.5) than one that stayed in (45.7).
