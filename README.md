@@ -121,20 +121,20 @@ Good pointers, true list sizes and a known kind of floor are still your duty.
   top, and burnt exactly when a base or a top is over its limit. Each wedge's base and top are
   reported with their true browning, and judged by the same limits.
 - A layout, a recipe or a time is refused as out of range exactly when it is, before any other
-  reason. The field that's named really is wrong, and is the first that is. No value is adjusted, and
-  checking a layout or a recipe never panics.
+  reason. The field that's named is the first that's wrong, and checking a layout or a recipe never
+  panics. Good values are kept just as they were given. That baking goes by them is only tested.
 - A layout that's in range is built exactly when its door is no wider than the floor and each fire's
   center is on the floor.
-- With the door open, a pizza whose recipe is in range can be loaded at any free place. Any pizza in
-  the oven can be moved to a free place, turned or taken out.
+- With the door open, a pizza whose recipe is in range can be loaded at any free place, and any
+  pizza in the oven can be moved to a free place, turned or taken out.
 - A refused action changes nothing. If a pizza can't be loaded, or one in the oven can't be moved,
   the reason that's given is true.
 - A pizza goes in with no browning, at an angle of 0, and with an id that its oven has never used.
-- Turning or moving a pizza gives it the angle or the place that was asked for, and keeps each
-  wedge's heat, water and browning. The stone under each wedge is then looked up again.
+- A turn adds its degrees to the pizza's angle, and a move puts it at the place that was asked for.
+  Both keep each wedge's heat, water and browning, and look up the stone under each wedge again.
+- The pizza that was taken out last is remembered, unchanged, until it goes back or another comes out.
 - A pizza can be put back exactly when the door is open, it's the one that's remembered, and no other
-  is in its way. A refusal gives the first of those that's wrong. Taking a pizza out remembers it in
-  place of any other, and it's then kept unchanged until it goes back or another comes out.
+  is in its way. A refusal gives the first of those that's wrong.
 - A pizza that's put back is the very one that came out, with the same id, recipe, place, angle, heat,
   water and browning. No pizza is in the oven twice, and they're listed in the order that they were
   first loaded.
@@ -145,19 +145,19 @@ Good pointers, true list sizes and a known kind of floor are still your duty.
 - A dial's setting is refused exactly when it's out of range, and the refusal names that dial.
   Otherwise the dial reads as it was set, and nothing else changes: no temperature and no pizza.
   Passing time turns neither dial.
-- With no floor burner, the air is never above the layout's `thermostat` for as long as each step of
-  baking finds the top dial at that setting.
+- The frame rate makes no difference. `advance` bakes in whole steps and keeps the rest of the time
+  for the next call, so the oven ends up exactly the same however a wait is divided.
+- With no floor burner and the top dial left alone, the air never goes above that dial. Once a step
+  has been baked at another setting, this no longer holds, even if the dial is turned back.
 - The floor burner's meter is never negative, and never more than its watts allow in the time that
   has passed, for an oven's first three million years.
-- The floor burner's part of a step changes only the stone's body, and never cools any of it or heats
-  it past the floor dial. With 0 watts it changes no stone. How much it gives is only tested.
-- The frame rate makes no difference. `advance` runs one step of baking for each 100 ms, and keeps
-  the rest for the next call, so two calls leave exactly the same oven as one for their total, or
-  as any other two with that total.
+- The floor burner's own heat goes only into the stone's body, and never cools it or takes it past
+  the floor dial. With 0 watts it changes no stone. The dial is no ceiling on the stone, though: the
+  air or a fire can take it higher, and a fire gets hotter when the floor burner warms the air.
 - The best place is free, and there is one whenever the recipe is in range and the pizza fits
   anywhere. A bad recipe is always refused, and never answered with no room.
-- No free place has a better score for its stone than the best place. Of those with the same score,
-  none is farther from the floor's middle.
+- Each place gets a score for its stone, and no free place scores better than the best place. Of those
+  with the same score, none is farther from the floor's middle. The scoring itself is only tested.
 
 A place is centered on a whole millimeter, so a pizza with an odd diameter needs a little spare room.
 
@@ -166,12 +166,13 @@ C that calls it. The oven.h that `stet release` writes lists the claims as prove
 The one from `stet build` lists them all as not proved, since that command doesn't prove claims.
 
 **Only tested:**
-- All that a step of baking does: cold spots and their recovery, the stone's thickness, fires, the
-  door, both burners, the walls, boiling and the pace of browning. The same goes for the temperatures
-  and water that are reported. These are compared with a slow, plain version in tests/plain.tests, on
-  small floors, on ones of a meter or so with wide doors and pizzas of 300 to 500 mm, and for a second
-  on the largest. That has the same physics, and the constants in both are plausible, and not measured.
-- That the floor burner's meter is the heat that the stone really got from it.
+- That a step of baking is 100 ms, and all that it does: cold spots and their recovery, the stone's
+  thickness, fires, the door, both burners and their dials, the walls, boiling and the pace of browning.
+  The same goes for the heat and water that an oven or a pizza starts with, and that are reported.
+  These are compared with a slow, plain version in tests/plain.tests, on small floors, on ones of a
+  meter or so with wide doors and pizzas of 300 to 500 mm, and for a second on the largest. That has
+  the same physics, and the constants in both are plausible, and not measured.
+- How much heat the floor burner gives, and that its meter is the heat that the stone really got.
 - That an oven with no floor burner, whose top dial is left alone, bakes as it did before there were
   dials, and that a game that never puts a pizza back gets the answers that it got before it could.
   The tests keep some of those answers.
@@ -182,6 +183,7 @@ The one from `stet build` lists them all as not proved, since that command doesn
   makes nor loses heat.
 - That a place's score says how close all the stone under the pizza is to the recipe's ideal.
   It's worked out on 20 mm tiles, so the best place can reach a little way onto a cold spot.
+- That a tie between places that are equally far from the middle goes to the back, and then the left.
 - Which reason is given when a layout that's in range is refused, when a turn or a take-out is
   refused, or when a move is given an unknown id. Also which pizza is named when several are in the way.
 - From C: the largest oven, both ends of each range, leaks, and threads that read one oven.
