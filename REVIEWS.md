@@ -83,3 +83,44 @@ Each of these could be what you want. The deck and the margherita are those in R
 5. **Should a pizza that has been out for long bake as if it were still hot?** The ticket asks for
    this, and README.md says so. It does reward a bad habit: a margherita that's pulled at 250 s and
    put back an hour later has darker bases after 100 s more (52.5) than one that stayed in (45.7).
+
+## 2027-01-09, where the last review didn't look
+I read the code against SPEC.md and the tickets, and called the release from C. I tried:
+- 150 ovens of the usual size, changing one value of the layout or the recipe at a time, to see which
+  way the browning went. I also mirrored them, turned the pizza, reordered and repeated the fires, and
+  loaded in another order. Apart from that, I compared the air of full ovens with the door open and shut.
+- 2,256 best places among pizzas of mixed sizes, on round and rectangular floors, against trying every
+  millimeter. In 949 the tie had to go to the back or the left, and all were right. Beside six fires,
+  the best place's stone was within 2 °C of the best that I found, as a root mean square from the ideal.
+- One rush in different hosts: C99, C++, `-ffast-math`, other rounding modes, floating-point traps,
+  eight threads with small stacks and an oven each, and an oven that's moved by `memcpy` between
+  actions. The answers were the same bit for bit, and so were those from `stet build`.
+- A shift of 46,000 pizzas in one oven, whose memory stayed under 400 KB. The largest floor with
+  10,000 fires, a ring of fires or a 5 m pizza, where no call took a second.
+- Floors that aren't a whole number of tiles, and the smallest pizza in 32 wedges at every angle.
+
+### Bugs
+I found none in the library, and one wrong sentence in README.md. The deck and the margherita here
+and below are those in its example.
+1. **README.md says that the stone starts at the thermostat's heat, but near a fire it doesn't.** Give
+   the deck a 100 mm fire at (450, 590), with an extra heat of 30 and a reach of 500. By README.md, the
+   new floor is at 300 °C. It's at 384 at (450, 520), and at 352 in the middle. The library's answer
+   looks like the right one, since a test asks for it, so README.md should say that a fire adds to it.
+
+### For the owner to decide
+1. **Should the air rise to a higher top dial with no spare watts?** NOTES.md says that below the dial
+   it rises only as they allow, but the floor burner's heat raises it too. Give the deck 0 spare watts
+   and a floor dial of 400, and wait for an hour. With the top dial at 300, the air is at 300.4 °C and
+   the meter at 2.7 kWh. With it at 400, the air is at 400 and the meter at only 1.1 kWh, since below
+   its dial the top burner makes up for the walls at any heat, unmetered. A game that scores cooks by
+   the meter would reward turning the top dial up. If that's meant, NOTES.md's line needs the exception.
+2. **Should opening the door ever leave the air hotter?** README.md says that it drains the air, and
+   rule 12 that a wider door loses more heat. But the draft also keeps cold pizzas from drawing on the
+   air, and in a very hot, full oven that can count for more. Give the deck a thermostat of 600, and a
+   200 mm fire at (450, 540) with an extra heat of 100 and a reach of 1500. Load five margheritas at
+   the best places, and wait 10 s. The air is at 532.6 °C with the door shut, 534.2 with it open, and
+   535.7 with a 600 mm door open. The stone and the front pizzas do get less heat. I never saw this
+   at 300 °C, and at 450 it was at most 0.3 °C.
+3. **Should a mirrored oven bake a mirrored pizza?** With four wedges it did, but with eight the
+   browning differed by up to 2 points, on floors that are a whole number of tiles wide. That's more
+   of the last review's question 4, and matters only for narrow limits.
