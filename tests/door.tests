@@ -1,0 +1,32 @@
+// What an open door does to the air.
+
+import ../oven { Oven }
+import ../src/input { Circle, Fire, Layout }
+import ../src/input_samples { heated_deck, quartered }
+import ../src/samples { at, is_near }
+
+// Returns a very hot oven that's full of cold pizzas, after a wait.
+fn hot_oven(door_width: Int, is_open: Bool, milliseconds: Int) -> Oven {
+  fire = Fire { place: Circle { x: 450, y: 540, diameter: 200 }, extra_heat: 100, reach: 1500 }
+  var oven = Oven.new(Layout { ..heated_deck(300), door_width, fires: [fire], thermostat: 600 })
+  oven.open_door()
+  for center in [at(150, 150), at(450, 150), at(750, 150), at(150, 490), at(750, 490)] {
+    _ = oven.load(quartered(), center)
+  }
+
+  if not is_open { oven.close_door() }
+  oven.advance(milliseconds)
+  oven
+}
+
+test "in a hot, full oven, an open door cools the air, and a wider one cools it more" {
+  (door_width, is_open, after_a_step, after_ten_seconds) = each(
+    (400, false, 599.05, 532.48),
+    (400, true, 598.95, 525.07),
+    (600, true, 598.90, 520.67),
+    (900, true, 598.82, 514.28),
+  )
+
+  expect is_near(hot_oven(door_width, is_open, 10_000).air_temperature(), after_ten_seconds, 0.005)
+  expect is_near(hot_oven(door_width, is_open, 100).air_temperature(), after_a_step, 0.005)
+}
