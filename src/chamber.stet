@@ -35,6 +35,7 @@ pub type Chamber {
   given: F64 = 0.0,
 }
   claim if @fixed_setting is some(setting) { not (@temperature > F64(setting)) }
+  claim 100.0 <= @capacity <= 1e6 and 0.0 <= @door_loss <= 200.0
 
 pub spec fn Chamber.is_capped_at(self, setting: Int) -> Bool {
   @fixed_setting is some(fixed) and fixed == setting
@@ -112,4 +113,79 @@ fn transfer(from: F64, to: F64) -> F64 {
 fn radiance(celsius: F64) -> F64 {
   kelvin = celsius + 273.15
   (kelvin * kelvin) * (kelvin * kelvin)
+}
+
+// What follows is only here to be proved. It compares two chambers through the calls that make up a
+// step, which are any number of `heat` and then one `finish_step`.
+
+// Their doors may be of different widths, and each may be open or shut.
+spec fn Chamber.is_alike_but_for_door(self, other: Chamber) -> Bool {
+  identical(self, Chamber { ..other, is_door_open: @is_door_open, door_loss: @door_loss })
+}
+
+// Its door is open, and the other's is shut or no wider.
+spec fn Chamber.is_as_open_as(self, other: Chamber) -> Bool {
+  @is_door_open and (not other.is_door_open or @door_loss >= other.door_loss)
+}
+
+pub proof fn wider_door_loses_no_less(wide: Layout, narrow: Layout) {
+  require wide.door_width >= narrow.door_width
+
+  claim Chamber.new(wide).door_loss >= Chamber.new(narrow).door_loss
+}
+
+// The air gives a surface just the same, whatever the door and the draft are.
+pub fn giving_ignores_the_door(
+  one: Chamber,
+  other: Chamber,
+  exposure: Exposure,
+  other_draft: F64,
+  surface: F64,
+  area: F64,
+) -> ProofOnly<Bool> {
+  proved require one.is_alike_but_for_door(other)
+
+  claim result
+
+  var first = copy one, second = copy other
+  _ = first.heat(exposure, surface, area)
+  _ = second.heat(Exposure { ..exposure, draft: other_draft }, surface, area)
+  proof_only(first.is_alike_but_for_door(second))
+}
+
+// Air that's above the room's temperature never ends a step hotter for an open or a wider door.
+pub fn door_never_warms_the_air(open: Chamber, other: Chamber) -> ProofOnly<Bool> {
+  proved require open.is_alike_but_for_door(other) and open.is_as_open_as(other)
+  proved require open.temperature > open.room
+
+  claim result
+
+  proof open.ends_no_hotter_than(other, open.spare_watts)
+  proof open.ends_no_hotter_than(other, -open.wall_loss * (open.temperature - open.room))
+
+  var first = copy open, second = copy other
+  first.finish_step()
+  second.finish_step()
+  proof_only(not (first.temperature > second.temperature))
+}
+
+// No rounding along the way can reverse the order.
+proof fn Chamber.ends_no_hotter_than(self, other: Chamber, watts: F64) {
+  require @is_alike_but_for_door(other) and @is_as_open_as(other) and @temperature > @room
+
+  claim not (@temperature_after(watts) > other.temperature_after(watts))
+
+  spec lost = @door_loss * (@temperature - @room)
+  spec other_lost = if other.is_door_open { other.door_loss * (@temperature - @room) } else { 0.0 }
+  prove not (other_lost > lost)
+  prove not (watts - lost > watts - other_lost)
+  prove not ((watts - lost) * step_seconds > (watts - other_lost) * step_seconds)
+
+  spec gain = (watts - lost) * step_seconds - @given
+  spec other_gain = (watts - other_lost) * step_seconds - @given
+  prove not (gain > other_gain)
+  prove not (gain / @capacity > other_gain / @capacity)
+  prove not (@temperature + gain / @capacity > @temperature + other_gain / @capacity)
+  prove identical(@temperature_after(watts), @temperature + gain / @capacity)
+  prove identical(other.temperature_after(watts), @temperature + other_gain / @capacity)
 }

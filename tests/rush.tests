@@ -259,6 +259,62 @@ test "the meter shows what the floor burner adds, which is within its watts and 
   }
 }
 
+// Returns where one more step would leave the air.
+fn air_after_step(oven: Oven, is_open: Bool) -> F64 {
+  var trial = copy oven
+  if is_open { trial.open_door() } else { trial.close_door() }
+  trial.advance(100)
+  trial.air_temperature()
+}
+
+// The oven's next step leaves the air at `usual`, and at `airier` with so many more millimeters of
+// open door.
+fn expect_only_door_loss(oven: Oven, millimeters: Int, usual: F64, airier: F64) {
+  above_room = oven.air_temperature() - F64(oven.layout.room_temperature)
+  if above_room > 0.0 { expect airier <= usual }
+
+  // In a step, each millimeter takes 0.003 J/K. The air holds 0.012 J/K for each mm² of floor.
+  bounds = oven.layout.floor.bounds()
+  loss = above_room * 0.003 * F64(millimeters) / (0.012 * F64(bounds.width * bounds.depth))
+
+  // The top burner may make some of that up, unless it's already doing all that it can.
+  expect (usual - airier).abs() <= loss.abs() + 1e-9
+  if max(usual, airier) < F64(oven.top_dial()) { expect is_near(usual - airier, loss, 1e-9) }
+}
+
+test "whatever is in the oven, an open door costs the air its own loss, and never warms it" (
+  build: Build,
+  actions: List<Action>,
+) {
+  var oven = build.crowded_oven()
+  for action in [Action.wait(0, true)][..] + actions {
+    act(edit oven, action, frame: 60_000)
+    (shut, open) = (air_after_step(oven, is_open: false), air_after_step(oven, is_open: true))
+    expect_only_door_loss(oven, build.width, usual: shut, airier: open)
+  }
+}
+
+type NarrowDoor = Int where 100 <= it < 200
+
+test "whatever is in the oven, a wider door costs the air its extra loss, and never warms it" (
+  build: Build,
+  door_width: NarrowDoor,
+  actions: List<Action>,
+) {
+  var wide = build.oven(), narrow = Oven.new(Layout { ..build.layout(), door_width })
+  narrow.open_door()
+  for action in List.filled(3, Action.load(margherita(), 100)) + actions {
+    // The doors are shut as time passes, so that the step that's tried starts from the same heat.
+    shut = if action is :wait(milliseconds, _) { Action.wait(milliseconds, true) } else { action }
+    act(edit wide, shut, frame: 60_000)
+    act(edit narrow, shut, frame: 60_000)
+    expect_alike(wide, narrow)
+
+    (usual, airier) = (air_after_step(narrow, is_open: true), air_after_step(wide, is_open: true))
+    expect_only_door_loss(wide, build.width - door_width, usual, airier)
+  }
+}
+
 // Plays a rush in the oven and in its plain version, and compares them after each action.
 fn compare_with_plain(build: Build, actions: [Action]) -> Oven {
   var oven = build.oven()
