@@ -24,18 +24,25 @@
 9. I'm never told that there's no room when the trouble is my recipe.
 10. The best place is judged by all the stone under the pizza, against the recipe's own ideal.
 11. A topping is spread over its wedge's true area.
-12. A wider door loses more heat.
+12. A wider door loses more heat. Whatever is in the oven, while the air is above the room's
+    temperature, a step with the door open never leaves it hotter than the same step with the door
+    shut. Nor does a wider door leave it hotter than a narrower one.
 13. The floor burner's meter is the heat that the stone really got from it, apart from rounding.
     That's never more than its watts allow in the time that has passed, and it never cools any stone
     or heats it past the floor dial.
 14. Setting a dial changes no temperature and no pizza. Heat only follows as time passes.
 15. An oven with no floor burner, whose top dial is left alone, gives the answers that it gave before
-    there were dials, as quickly.
+    there were dials, as quickly, apart from rule 20.
 16. With no floor burner and the top dial left alone, the air never goes above that dial.
 17. Taking a pizza out and putting it back, with no time or action between, changes nothing about how
     any pizza bakes.
 18. A pizza that's put back is the very one that came out, and is never in the oven twice.
-19. A game that never puts a pizza back gets the answers that it got before it could.
+19. A game that never puts a pizza back gets the answers that it got before it could, apart from
+    rule 20.
+20. With the door open, the air gives the stone and the pizzas, or takes from them, just what it would
+    with the door shut, and the door's own loss comes on top of that. The draft still chills the front,
+    and the difference goes out of the door.
+21. An oven whose door is shut whenever time passes gives the answers that it gave before rule 20.
 
 ## Other rules
 - No value is adjusted to fit its range. One that's out of range is reported before any other reason,

@@ -80,6 +80,10 @@ floor burner then warms the stone's body toward the floor dial, as fast as its w
 can keep the air above the top dial, since the top burner can do no less than go off. With no floor
 burner and the top dial left alone, the air never goes above that dial.
 
+An open door takes heat from the air, and a wider one takes more. Its draft also chills the stone and
+the pizzas at the front, but that saves the air nothing. The air gives them what it would with the
+door shut, and the difference goes out of the door.
+
 A pizza that's put back goes just where it lay, at the same angle, and bakes on from how it came out.
 **However long it's out, it neither bakes nor cools.** Only one is remembered, so taking out another
 forgets it for good. Its place isn't kept for it, and `best_place` may suggest it for the next pizza.
@@ -149,6 +153,10 @@ Good pointers, true list sizes and a known kind of floor are still your duty.
   for the next call, so the oven ends up exactly the same however a wait is divided.
 - With no floor burner and the top dial left alone, the air never goes above that dial. Once a step
   has been baked at another setting, this no longer holds, even if the dial is turned back.
+- The air gives a surface, or takes from it, the same heat whatever the door and the draft are. Once
+  it has given the same, air that's above the room's temperature never ends a step hotter with the door
+  open than shut, or with a wider door than a narrower one. That a step has it heat the same surfaces
+  whatever the door is only tested.
 - The floor burner's meter is never negative, and never more than its watts allow in the time that
   has passed, for an oven's first three million years.
 - The floor burner's own heat goes only into the stone's body, and never cools it or takes it past
@@ -175,7 +183,10 @@ The one from `stet build` lists them all as not proved, since that command doesn
 - How much heat the floor burner gives, and that its meter is the heat that the stone really got.
 - That an oven with no floor burner, whose top dial is left alone, bakes as it did before there were
   dials, and that a game that never puts a pizza back gets the answers that it got before it could.
-  The tests keep some of those answers.
+  Both leave out what an open door does to the air. Also that an oven whose door is shut whenever time
+  passes keeps its answers. The tests keep some of those answers.
+- That in a whole oven, an open door or a wider one costs the air just its own loss, and never warms
+  air that's above the room's temperature.
 - That values that are in range never cause a panic while building, loading, baking or finding a
   place.
 - That the stone that's looked up for a wedge is really under it, and is what heats it.

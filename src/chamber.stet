@@ -69,12 +69,15 @@ pub fn Chamber.temperature_above(self, exposure: Exposure) -> F64 {
   heat + (@room - heat) * @draft(exposure)
 }
 
-// Heats `area` of a surface for one step, and returns the joules that each square meter gained.
+// Heats `area` of a surface for one step, and returns the joules that each square meter gained. The
+// air gives what it would with the door shut, and what the draft keeps from the surface goes out of
+// the door.
 pub fn Chamber.heat(edit self, exposure: Exposure, surface: F64, area: F64) -> F64 {
+  offered = transfer(from: @temperature_with_glow(exposure), to: surface)
+  @given += offered * area
+
   draft = @draft(exposure)
-  gained = (1.0 - draft) * transfer(from: @temperature_with_glow(exposure), to: surface)
-  @given += gained * area
-  gained - draft * transfer(from: surface, to: @room)
+  (1.0 - draft) * offered - draft * transfer(from: surface, to: @room)
 }
 
 pub fn Chamber.finish_step(edit self) {

@@ -41,7 +41,7 @@ test "a door as wide as the deck drains the air in a minute" {
   var oven = Oven.new(Layout { ..wide_deck(), door_width: 900 })
   oven.open_door()
   oven.advance(60_000)
-  expect is_near(oven.air_temperature(), 266.24, 0.005)
+  expect is_near(oven.air_temperature(), 266.87, 0.005)
 }
 
 test "every wider door loses more heat" {

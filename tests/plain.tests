@@ -136,7 +136,10 @@ fn PlainOven.points_under(self, report: PizzaReport) -> List<List<Int>> {
 fn PlainOven.step(edit self, is_open: Bool, reports: [PizzaReport], points: [List<List<Int>>]) {
   before = copy @cells
   (air, room) = (@air, F64(@layout.room_temperature))
-  var bare = List.filled(before.size, 1.0), drawn = 0.0
+  var bare = List.filled(before.size, 1.0)
+
+  // The stone and the pizzas draw from the air just what they would with the door shut.
+  var drawn = 0.0
 
   for number, report in reports {
     edit slices = @pizzas.get(report.id) else panic("each pizza is loaded in both")
@@ -156,7 +159,7 @@ fn PlainOven.step(edit self, is_open: Bool, reports: [PizzaReport], points: [Lis
       from_sky = (1.0 - draft) * flow(sky, slice.topping.temperature)
       from_room = draft * flow(room, slice.topping.temperature)
       upward = 30.0 * (slice.crust.temperature - slice.topping.temperature)
-      drawn += from_sky * F64(under.size) * tile_area / 16.0
+      drawn += flow(sky, slice.topping.temperature) * F64(under.size) * tile_area / 16.0
 
       slice.crust.warm(42.0 * (stone - slice.crust.temperature) - upward)
       slice.topping.warm(from_sky + from_room + upward)
@@ -175,7 +178,7 @@ fn PlainOven.step(edit self, is_open: Bool, reports: [PizzaReport], points: [Lis
     from_sky = bare[index] * (1.0 - draft) * flow(sky, cell.surface)
     from_room = bare[index] * draft * flow(room, cell.surface)
     from_core = 150.0 * (cell.core - cell.surface)
-    drawn += from_sky * tile_area
+    drawn += bare[index] * flow(sky, cell.surface) * tile_area
     @cells[index].surface += (from_sky + from_room + from_core) * seconds / 9000.0
     @cells[index].core -= from_core * seconds / core_capacity
   }
