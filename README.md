@@ -75,10 +75,10 @@ degrees Celsius. Browning runs from 0 (raw) through about 50 (golden) to 100 (ch
 gives each field's meaning and range. Free the oven, reports and maps with their `oven_drop_…`
 functions, and don't use an oven on one thread while another changes it.
 
-The top dial starts at the layout's `thermostat`, and the air and the stone start at that heat. The
-floor burner then warms the stone's body toward the floor dial, as fast as its watts allow. Hot stone
-can keep the air above the top dial, since the top burner can do no less than go off. With no floor
-burner and the top dial left alone, the air never goes above that dial.
+The top dial and the air start at the layout's `thermostat`. So does the stone, except near a fire,
+where it starts hotter. The floor burner then warms the stone's body toward the floor dial, as fast as
+its watts allow. Hot stone can keep the air above the top dial, since the top burner can do no less
+than go off. With no floor burner and the top dial left alone, the air never goes above that dial.
 
 An open door takes heat from the air, and a wider one takes more. Its draft also chills the stone and
 the pizzas at the front, but that saves the air nothing. The air gives them what it would with the

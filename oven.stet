@@ -171,9 +171,9 @@ spec fn Oven.steps_in(self, milliseconds: Int) -> Int {
   (@leftover_milliseconds + milliseconds) / step_milliseconds
 }
 
-// Returns an empty oven that has soaked at its top dial, with its door closed. The floor burner
-// only adds to that as time passes. A value that's out of range is reported before any other
-// reason.
+// Returns an empty oven that has soaked at its top dial, with its door closed. The stone is hotter
+// near a fire, but the floor burner only adds heat as time passes. A value that's out of range is
+// reported before any other reason.
 export fn Oven.new(layout: Layout) -> Oven fails BadLayout {
   claim succeeds == (layout.is_in_range() and layout.fits_together())
   claim if fails problem {
