@@ -78,7 +78,9 @@
   shared evenly over all that the floor map covers, under pizzas and fires too. A part whose body is
   below the floor dial gets its share, or as much as brings it to the dial. No part gets another's.
 - A new oven's temperatures don't depend on the floor dial.
-- The spare watts heat only the air. Below the top dial, it rises only as they allow.
+- The top burner heats only the air. Below the top dial it makes up for the walls at any heat, and the
+  spare watts limit only what it adds beyond that. So even with none, hot stone can raise the air.
+- The meter counts only the floor burner.
 - Above the top dial, the top burner is off, and the walls take 15 W from the air for each square
   meter of floor and each degree that it's above the room. At the dial, the burner holds the air there
   if it can, but a floor that gives more than the walls lose pushes the air above it.

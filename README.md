@@ -80,6 +80,12 @@ where it starts hotter. The floor burner then warms the stone's body toward the 
 its watts allow. Hot stone can keep the air above the top dial, since the top burner can do no less
 than go off. With no floor burner and the top dial left alone, the air never goes above that dial.
 
+The spare watts limit only what the top burner adds once it has made up for the walls. Even with none,
+hot stone can raise the air. **The meter, `floor_joules`, is no measure of all the fuel that's used.**
+It counts only the floor burner, so a higher top dial can lower it. Give the example's deck no spare
+watts and a floor dial of 400, and after an hour the meter reads 2.73 kWh. With the top dial at 400
+too, it reads 1.06.
+
 An open door takes heat from the air, and a wider one takes more. Its draft also chills the stone and
 the pizzas at the front, but that saves the air nothing. The air gives them what it would with the
 door shut, and the difference goes out of the door.

@@ -587,7 +587,8 @@ export fn Oven.top_dial(self) -> Int { @chamber.top_dial }
 // Returns the floor dial's setting, in degrees Celsius.
 export fn Oven.floor_dial(self) -> Int { @floor_burner.dial }
 
-// Returns the joules that the floor burner has given the stone since the oven was built.
+// Returns the joules that the floor burner has given the stone since the oven was built. The top
+// burner isn't counted, so this is no measure of all the fuel that's used.
 export fn Oven.floor_joules(self) -> F64 {
   // It's never more than the watts allow in the time that has passed, at ten steps to a second.
   claim if @steps_baked() <= lifetime_steps {

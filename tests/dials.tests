@@ -23,7 +23,7 @@ test "with the top dial turned down, the air cools through the walls until it's 
   expect oven.air_temperature() == 250.0 and oven.has(air: 250.0, floor: 278.80)
 }
 
-test "with the top dial turned up, the air only rises as the spare watts allow" {
+test "with the top dial turned up, the top burner only adds what the spare watts allow" {
   var oven = Oven.new(wide_deck()), weak = Oven.new(Layout { ..wide_deck(), spare_watts: 0 })
   oven.set_top_dial(350)
   oven.advance(60_000)
@@ -34,6 +34,17 @@ test "with the top dial turned up, the air only rises as the spare watts allow" 
   weak.set_top_dial(350)
   weak.advance(60_000)
   expect weak.air_temperature() == 300.0
+}
+
+test "with no spare watts, hot stone raises the air to a higher top dial, which lowers the meter" {
+  (top_dial, floor_watts, air, kilowatt_hours) =
+    each((300, 3000, 300.39, 2.73), (400, 3000, 400.0, 1.06), (400, 0, 300.0, 0.0))
+
+  var oven = Oven.new(Layout { ..heated_deck(400), spare_watts: 0, floor_watts })
+  oven.set_top_dial(top_dial)
+  oven.advance(3_600_000)
+  expect is_near(oven.air_temperature(), air, 0.005)
+  expect is_near(oven.floor_joules() / 3.6e6, kilowatt_hours, 0.005)
 }
 
 test "a round oven loses as much through its walls as the square around it" {
