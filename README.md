@@ -100,6 +100,18 @@ can move that one, and try again.
 A wedge browns evenly, by the average of its heat, so use eight wedges or more beside a fire. With
 fewer, a pizza can be called ready when its fire side would have burnt.
 
+**An even pizza on even stone still browns unevenly,** since its wedges lie differently on the 20 mm
+tiles that the stone is kept in. The smaller the wedges, the worse it is, so narrow limits could fail a
+pizza through no fault of the cook. These are the bases after 400 s in the middle of the example's deck:
+
+| Pizza | Palest | Darkest |
+|-|-|-|
+| A usual one: 300 mm, in eight wedges of 20 g | 52.54 | 53.18 |
+| The smallest: 100 mm, in 32 wedges of 1 g | 52.70 | 65.93 |
+
+The gap can be wider at another place or angle. For the same reason, a mirrored oven needn't bake an
+exactly mirrored pizza.
+
 A full oven that's a meter across takes about 0.5 ms for each second of baking, and 1 ms to find a
 place. The largest, at 5 m with 2,500 pizzas of 32 wedges, takes about 60 ms, 200 ms and 30 MB.
 Give `advance` the time since the last call, and make a wait of over an hour from several calls.

@@ -2,7 +2,7 @@
 
 import ../oven { Oven }
 import ../src/energy { cores }
-import ../src/input { Circle, Fire, Layout, Recipe, Rectangle }
+import ../src/input { Circle, Fire, Layout, Recipe, Rectangle, Topping }
 import ../src/input_samples { heated_deck, quartered }
 import ../src/pizza { PizzaReport }
 import ../src/samples { at, is_near }
@@ -41,6 +41,17 @@ test "the floor burner browns the base more, and its cold spot recovers sooner" 
   expect is_near(oven.floor_joules() / 144_464.0, 1.0, 0.001)
   oven.advance(300_000)
   expect oven.has_floor_at(299.90)
+}
+
+test "an even pizza on even stone browns as unevenly as README.md says" {
+  (diameter, wedges, grams, palest, darkest) =
+    each((300, 8, 20, 52.54, 53.18), (100, 32, 1, 52.70, 65.93))
+
+  toppings = List.filled(wedges, Topping { grams, moisture: 65 })
+  var oven = Oven.new(heated_deck(300))
+  pizza = oven.serve(Recipe { ..quartered(), diameter, toppings }, 400)
+  bases = pizza.wedges.map(wedge => wedge.base).sorted()
+  expect is_near(bases[0], palest, 0.005) and is_near(bases[wedges - 1], darkest, 0.005)
 }
 
 test "with no floor watts, the floor dial does nothing" {
