@@ -86,6 +86,9 @@ It counts only the floor burner, so a higher top dial can lower it. Give the exa
 watts and a floor dial of 400, and after an hour the meter reads 2.73 kWh. With the top dial at 400
 too, it reads 1.06.
 
+**A fire has no heat of its own.** What it gives the stone and the pizzas comes from the air, so an oven
+with a fire cools faster in a rush. Include the fire's watts in the layout's `spare_watts`.
+
 An open door takes heat from the air, and a wider one takes more. Its draft also chills the stone and
 the pizzas at the front, but that saves the air nothing. The air gives them what it would with the
 door shut, and the difference goes out of the door.

@@ -48,6 +48,7 @@ pub data Layout {
   // 100 to 600 degrees Celsius. Where the top dial starts, and so do the air and the dome.
   thermostat: Int,
   // 0 or more. The top burner's power for baking, beyond what keeps an empty, closed oven hot.
+  // Include any fire's, since a fire has no heat of its own.
   spare_watts: Int,
   // 0 to 60 degrees Celsius.
   room_temperature: Int,
