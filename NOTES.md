@@ -1,10 +1,7 @@
 # Notes
 
 ## Open questions
-1. **What should happen if another pizza is in the way of one that's put back?** The ticket says that
-   it goes back just where it lay, and rule 1 says that pizzas never overlap. Rule 1 wins, so it's
-   refused with `hits_pizza`, and is still remembered. The cook can move the other pizza and try again,
-   but taking that one out forgets the first. The alternative is to let the game give another place.
+None.
 
 ## Rules that must always hold
 1. Pizzas never overlap each other, a fire or a wall.
@@ -43,6 +40,8 @@
     with the door shut, and the door's own loss comes on top of that. The draft still chills the front,
     and the difference goes out of the door.
 21. An oven whose door is shut whenever time passes gives the answers that it gave before rule 20.
+22. Putting a pizza back is refused if another is in its way. It's still remembered, and never goes
+    back anywhere else.
 
 ## Other rules
 - No value is adjusted to fit its range. One that's out of range is reported before any other reason,

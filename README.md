@@ -98,7 +98,8 @@ A pizza that's put back goes just where it lay, at the same angle, and bakes on 
 forgets it for good. Its place isn't kept for it, and `best_place` may suggest it for the next pizza.
 `put_back` is refused with `oven_Refusal_door_closed`, then with `oven_Refusal_no_such_pizza` for any
 other id, and then with `oven_Refusal_hits_pizza` if another pizza is in the way. In that case the cook
-can move that one, and try again.
+can move that one, and try again. In a full oven there's nowhere to move it, so **the game must hold
+back the next order itself** while a pizza that's out may still go back.
 
 A wedge browns evenly, by the average of its heat, so use eight wedges or more beside a fire. With
 fewer, a pizza can be called ready when its fire side would have burnt.

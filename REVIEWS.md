@@ -62,6 +62,7 @@ I found none.
 
 ### For the owner to decide
 Each of these could be what you want. The deck and the margherita are those in README's example.
+**Since decided:** the oven stays as it is in all five. README.md describes each.
 1. **Should the place of a pizza that's out be kept for it?** This is NOTES.md's open question, but in
    a full oven its way out, moving the other pizza, doesn't work. Bake six margheritas for 250 s, take
    one out, and load the next order at the best place, which is the gap. Putting back is refused, and
@@ -106,8 +107,10 @@ and below are those in its example.
    the deck a 100 mm fire at (450, 590), with an extra heat of 30 and a reach of 500. By README.md, the
    new floor is at 300 °C. It's at 384 at (450, 520), and at 352 in the middle. The library's answer
    looks like the right one, since a test asks for it, so README.md should say that a fire adds to it.
+   **Fixed.**
 
 ### For the owner to decide
+**Since decided:** 2 is fixed, and the oven stays as it is in 1 and 3. README.md describes those.
 1. **Should the air rise to a higher top dial with no spare watts?** NOTES.md says that below the dial
    it rises only as they allow, but the floor burner's heat raises it too. Give the deck 0 spare watts
    and a floor dial of 400, and wait for an hour. With the top dial at 300, the air is at 300.4 °C and
