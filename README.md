@@ -175,10 +175,10 @@ Good pointers, true list sizes and a known kind of floor are still your duty.
   for the next call, so the oven ends up exactly the same however a wait is divided.
 - With no floor burner and the top dial left alone, the air never goes above that dial. Once a step
   has been baked at another setting, this no longer holds, even if the dial is turned back.
-- The air gives a surface, or takes from it, the same heat whatever the door and the draft are. Once
-  it has given the same, air that's above the room's temperature never ends a step hotter with the door
-  open than shut, or with a wider door than a narrower one. That a step has it heat the same surfaces
-  whatever the door is only tested.
+- The air gives a surface, or takes from it, the same heat whatever the door and the draft are. If it
+  heats the same surfaces in a step, and is above the room's temperature, it never ends that step hotter
+  with the door open than shut, or with a wider door than a narrower one. That the door makes no
+  difference to which surfaces it heats is only tested.
 - The floor burner's meter is never negative, and never more than its watts allow in the time that
   has passed, for an oven's first three million years.
 - The floor burner's own heat goes only into the stone's body, and never cools it or takes it past
@@ -205,8 +205,7 @@ The one from `stet build` lists them all as not proved, since that command doesn
 - How much heat the floor burner gives, and that its meter is the heat that the stone really got.
 - That an oven with no floor burner, whose top dial is left alone, bakes as it did before there were
   dials, and that a game that never puts a pizza back gets the answers that it got before it could.
-  Both leave out what an open door does to the air. Also that an oven whose door is shut whenever time
-  passes keeps its answers. The tests keep some of those answers.
+  Both hold only if the door is shut whenever time passes. The tests keep some of those answers.
 - That in a whole oven, an open door or a wider one costs the air just its own loss, and never warms
   air that's above the room's temperature.
 - That values that are in range never cause a panic while building, loading, baking or finding a
