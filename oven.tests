@@ -1,18 +1,17 @@
 import ./src/input { Rectangle, Topping }
-import ./src/input_samples { deck, dome, margherita }
 import ./src/recipe { Doneness }
-import ./src/samples { at, is_near }
+import ./src/samples { at, dome, eight_wedges, is_near, small_deck }
 
 fn Oven.stone_at(self, x: Int, y: Int) -> F64 {
   @floor_temperature(at(x, y)) else panic("the tests ask about points on the floor")
 }
 
 test "an oven that can't be built is refused" {
-  expect Oven.new(Layout { ..deck(), door_width: 700 }) fails :door_too_wide
+  expect Oven.new(Layout { ..small_deck(), door_width: 700 }) fails :door_too_wide
 }
 
 test "an idle oven stays at its thermostat" {
-  var oven = Oven.new(deck())
+  var oven = Oven.new(small_deck())
   oven.advance(20_000)
   expect oven.air_temperature() == 300.0
   expect oven.floor_map().temperatures.all(temperature => temperature == 300.0)
@@ -25,13 +24,16 @@ test "the floor starts hotter near the fire, and has no temperature behind a wal
 }
 
 test "the map covers a floor whose sides aren't a whole number of tiles" {
-  map = Oven.new(Layout { ..deck(), floor: :rectangular(Rectangle { width: 401, depth: 119 }) })
-    .floor_map()
+  map = Oven.new(Layout {
+    ..small_deck(),
+    floor: :rectangular(Rectangle { width: 401, depth: 119 }),
+  }).floor_map()
+
   expect (map.columns, map.rows, map.temperatures.size) == (21, 6, 126)
 }
 
 test "an open door cools the air and the front of the floor, and they recover when it's shut" {
-  var oven = Oven.new(deck())
+  var oven = Oven.new(small_deck())
   oven.open_door()
   oven.advance(30_000)
   chilled = oven.stone_at(320, 50)
@@ -61,7 +63,7 @@ fn Oven.bake(edit self, seconds: Size) {
 
 // Returns how the first wedge of a pizza is after baking alone in the middle of a deck.
 fn first_wedge(recipe: Recipe, seconds: Size) -> pizza.WedgeReport {
-  var oven = opened(deck())
+  var oven = opened(small_deck())
   id = oven.load(recipe, at(320, 320))
   oven.bake(seconds)
   oven.take_out(id).wedges[0]
@@ -69,33 +71,34 @@ fn first_wedge(recipe: Recipe, seconds: Size) -> pizza.WedgeReport {
 
 test "a pizza goes only where it's clear of the walls, the fire and the others" {
   var oven = opened(dome())
-  first = oven.load(margherita(), at(350, 400))
+  first = oven.load(eight_wedges(), at(350, 400))
   expect oven.load(
-    margherita(),
+    eight_wedges(),
     each(at(150, 150), at(-1, 500), at(500, Int.max_value())),
   ) fails :off_floor
-  expect oven.load(margherita(), at(650, 701)) fails :hits_fire(0)
-  expect oven.load(margherita(), at(649, 400)) fails :hits_pizza(1)
+  expect oven.load(eight_wedges(), at(650, 701)) fails :hits_fire(0)
+  expect oven.load(eight_wedges(), at(649, 400)) fails :hits_pizza(1)
   expect oven.all_pizzas().map(pizza => pizza.id) == [first]
 
-  expect oven.load(margherita(), at(650, 400)) == 2 and oven.load(margherita(), at(650, 700)) == 3
+  expect oven.load(eight_wedges(), at(650, 400)) == 2
+    and oven.load(eight_wedges(), at(650, 700)) == 3
 }
 
 test "nothing can be handled through a closed door" {
-  var oven = opened(deck())
-  id = oven.load(margherita(), at(150, 150))
+  var oven = opened(small_deck())
+  id = oven.load(eight_wedges(), at(150, 150))
   oven.close_door()
-  expect oven.load(margherita(), at(450, 450)) fails :door_closed
+  expect oven.load(eight_wedges(), at(450, 450)) fails :door_closed
   expect oven.turn(id, 90) fails :door_closed
   expect oven.move(id, at(450, 450)) fails :door_closed
   expect oven.take_out(id) fails :door_closed
 }
 
 test "a pizza that's taken out frees its place, but not its id" {
-  var oven = opened(deck())
-  first = oven.load(margherita(), at(320, 320))
+  var oven = opened(small_deck())
+  first = oven.load(eight_wedges(), at(320, 320))
   expect oven.take_out(first).place == Disc { x: 320, y: 320, diameter: 300 }
-  expect oven.load(margherita(), at(320, 320)) != first
+  expect oven.load(eight_wedges(), at(320, 320)) != first
   expect oven.pizza(first) is none
   expect oven.turn(first, 90) fails :no_such_pizza
   expect oven.move(first, at(320, 320)) fails :no_such_pizza
@@ -103,12 +106,12 @@ test "a pizza that's taken out frees its place, but not its id" {
 }
 
 test "handling a pizza or the door neither warms the oven nor loses time" {
-  var quiet = opened(Layout { ..deck(), spare_watts: 0 })
-  id = quiet.load(margherita(), at(160, 480))
+  var quiet = opened(Layout { ..small_deck(), spare_watts: 0 })
+  id = quiet.load(eight_wedges(), at(160, 480))
   quiet.advance(20_070)
 
   var busy = copy quiet
-  visitor = busy.load(margherita(), at(480, 160))
+  visitor = busy.load(eight_wedges(), at(480, 160))
   busy.turn(visitor, 90)
   busy.move(visitor, at(480, 480))
   _ = busy.take_out(visitor)
@@ -124,8 +127,8 @@ test "handling a pizza or the door neither warms the oven nor loses time" {
 }
 
 test "on a deck, a pizza is ready in six or seven minutes, and burnt in ten" {
-  var oven = opened(deck())
-  id = oven.load(margherita(), at(320, 320))
+  var oven = opened(small_deck())
+  id = oven.load(eight_wedges(), at(320, 320))
   var seen = List<Doneness>()
   for seconds in [240, 150, 210] {
     oven.bake(seconds)
@@ -136,7 +139,7 @@ test "on a deck, a pizza is ready in six or seven minutes, and burnt in ten" {
 }
 
 test "one wet wedge keeps the whole pizza from being ready" {
-  var recipe = margherita(), oven = opened(deck())
+  var recipe = eight_wedges(), oven = opened(small_deck())
   recipe.toppings[5] = Topping { grams: 50, moisture: 90 }
   recipe.base.least = 30.0  // A heavy topping also chills its crust, but this is about its top.
   id = oven.load(recipe, at(320, 320))
@@ -150,19 +153,19 @@ test "one wet wedge keeps the whole pizza from being ready" {
 }
 
 test "water boils out of a topping, once it's hot" {
-  expect is_near(first_wedge(margherita(), 30).topping_water, 13.0, 1e-9)
-  expect 5.0 < first_wedge(margherita(), 300).topping_water < 10.0
+  expect is_near(first_wedge(eight_wedges(), 30).topping_water, 13.0, 1e-9)
+  expect 5.0 < first_wedge(eight_wedges(), 300).topping_water < 10.0
 }
 
 test "a thick crust, or a cold one, browns later" {
-  usual = first_wedge(margherita(), 150).base
-  expect first_wedge(Recipe { ..margherita(), thickness: 8 }, 150).base < usual - 3.0
-  expect first_wedge(Recipe { ..margherita(), start_temperature: 4 }, 150).base < usual - 0.5
+  usual = first_wedge(eight_wedges(), 150).base
+  expect first_wedge(Recipe { ..eight_wedges(), thickness: 8 }, 150).base < usual - 3.0
+  expect first_wedge(Recipe { ..eight_wedges(), start_temperature: 4 }, 150).base < usual - 0.5
 }
 
 test "a pizza leaves a cold spot, which fades slowly and gives the next one a pale base" {
-  var oven = opened(deck())
-  first = oven.load(margherita(), at(160, 480))
+  var oven = opened(small_deck())
+  first = oven.load(eight_wedges(), at(160, 480))
   oven.bake(390)
   _ = oven.take_out(first)
   chilled = oven.stone_at(160, 480)
@@ -172,8 +175,8 @@ test "a pizza leaves a cold spot, which fades slowly and gives the next one a pa
   rested.bake(300)
   expect chilled + 15.0 < rested.stone_at(160, 480) < 285.0
 
-  on_cold = oven.load(margherita(), at(160, 480))
-  on_fresh = oven.load(margherita(), at(480, 160))
+  on_cold = oven.load(eight_wedges(), at(160, 480))
+  on_fresh = oven.load(eight_wedges(), at(480, 160))
   oven.bake(390)
   expect oven.look(on_fresh).doneness == :ready
   expect oven.look(on_cold).wedges.all(wedge => wedge.base_doneness == :underdone)
@@ -181,8 +184,8 @@ test "a pizza leaves a cold spot, which fades slowly and gives the next one a pa
 
 test "a thicker stone holds more heat, so it's chilled less and browns the base more" {
   bakes = [10, 20, 30, 60, 500].map(stone_thickness => {
-    var oven = opened(Layout { ..deck(), stone_thickness })
-    id = oven.load(margherita(), at(320, 320))
+    var oven = opened(Layout { ..small_deck(), stone_thickness })
+    id = oven.load(eight_wedges(), at(320, 320))
     oven.bake(200)
     (oven.stone_at(320, 320), oven.look(id).wedges[0].base)
   })
@@ -193,11 +196,11 @@ test "a thicker stone holds more heat, so it's chilled less and browns the base 
 }
 
 test "pizzas compete for a weak burner" {
-  var alone = opened(Layout { ..deck(), spare_watts: 600 })
-  id = alone.load(margherita(), at(160, 480))
+  var alone = opened(Layout { ..small_deck(), spare_watts: 600 })
+  id = alone.load(eight_wedges(), at(160, 480))
   var crowded = copy alone
   for center in [at(480, 480), at(160, 160), at(480, 160)] {
-    _ = crowded.load(margherita(), center)
+    _ = crowded.load(eight_wedges(), center)
   }
 
   alone.bake(300)
@@ -207,16 +210,16 @@ test "pizzas compete for a weak burner" {
 }
 
 test "an open door leaves the wedges that face it pale" {
-  var oven = opened(deck())
-  id = oven.load(margherita(), at(320, 200))
+  var oven = opened(small_deck())
+  id = oven.load(eight_wedges(), at(320, 200))
   oven.advance(300_000)
   wedges = oven.look(id).wedges
   expect wedges[5].top < wedges[1].top / 2.0
 }
 
 test "turns add up, in either direction and of any size" {
-  var oven = opened(deck())
-  id = oven.load(margherita(), at(320, 320))
+  var oven = opened(small_deck())
+  id = oven.load(eight_wedges(), at(320, 320))
   for (degrees, angle) in [
     (90, 90),
     (-100, 350),
@@ -231,7 +234,7 @@ test "turns add up, in either direction and of any size" {
 
 test "a quarter turn keeps each wedge's browning, and brings two others to the fire" {
   var oven = opened(dome())
-  id = oven.load(margherita(), at(500, 500))
+  id = oven.load(eight_wedges(), at(500, 500))
   oven.bake(45)
   before = oven.look(id).wedges
   expect before.find_max_by(wedge => wedge.top) is some(1 | 2)
@@ -247,11 +250,11 @@ test "a quarter turn keeps each wedge's browning, and brings two others to the f
 
 test "a pizza bakes by its place and angle, however it came by them" {
   var direct = opened(dome())
-  id = direct.load(margherita(), at(500, 500))
+  id = direct.load(eight_wedges(), at(500, 500))
   direct.turn(id, 135)
 
   var roundabout = opened(dome())
-  _ = roundabout.load(margherita(), at(400, 350))
+  _ = roundabout.load(eight_wedges(), at(400, 350))
   roundabout.turn(id, 200)
   is_moved_last = each(false, true)
   if not is_moved_last { roundabout.move(id, at(500, 500)) }
@@ -269,7 +272,7 @@ test "a pizza bakes by its place and angle, however it came by them" {
 test "beside a fire, a pizza is only ever ready if it's turned" {
   is_turned = each(false, true)
   var oven = opened(dome())
-  id = oven.load(margherita(), at(500, 500))
+  id = oven.load(eight_wedges(), at(500, 500))
   oven.bake(50)
   if is_turned { oven.turn(id, 180) }
   while oven.look(id).doneness == :underdone { oven.bake(1) }
@@ -277,9 +280,9 @@ test "beside a fire, a pizza is only ever ready if it's turned" {
 }
 
 test "a pizza can move across its own place, but not onto another's" {
-  var oven = opened(deck())
-  id = oven.load(margherita(), at(150, 150))
-  _ = oven.load(margherita(), at(490, 150))
+  var oven = opened(small_deck())
+  id = oven.load(eight_wedges(), at(150, 150))
+  _ = oven.load(eight_wedges(), at(490, 150))
   oven.move(id, at(190, 150))
   expect oven.move(id, at(191, 150)) fails :hits_pizza(2)
   expect oven.move(id, at(149, 150)) fails :off_floor
@@ -287,8 +290,8 @@ test "a pizza can move across its own place, but not onto another's" {
 }
 
 test "a pizza that's moved to fresh stone keeps its history, and its base browns faster" {
-  var stayed = opened(deck())
-  id = stayed.load(margherita(), at(160, 480))
+  var stayed = opened(small_deck())
+  id = stayed.load(eight_wedges(), at(160, 480))
   stayed.turn(id, 30)
   stayed.bake(200)
 
@@ -305,8 +308,8 @@ test "a pizza that's moved to fresh stone keeps its history, and its base browns
 test "on an even floor, the best places fill a deck without wasting room" {
   (across, deep) = (each(1..=4), each(1..=3))
   sides = Rectangle { width: 320 * across, depth: 320 * deep }
-  var oven = opened(Layout { ..deck(), floor: :rectangular(sides), door_width: 320 })
-  recipe = Recipe { ..margherita(), diameter: 320 }
+  var oven = opened(Layout { ..small_deck(), floor: :rectangular(sides), door_width: 320 })
+  recipe = Recipe { ..eight_wedges(), diameter: 320 }
   while oven.best_place(recipe) is some(center) { _ = oven.load(recipe, center) }
   expect oven.all_pizzas().size == across * deep
 }
@@ -324,15 +327,16 @@ test "the best places fill a small deck, whatever the size of the pizzas" (
   // A center is a whole millimeter, so an odd pizza stays half of one from each wall.
   margin = slack + diameter % 2
   sides = Rectangle { width: diameter * across + margin, depth: diameter * deep + margin }
-  var oven = opened(Layout { ..deck(), floor: :rectangular(sides) })
-  recipe = Recipe { ..margherita(), diameter }
+  var oven = opened(Layout { ..small_deck(), floor: :rectangular(sides) })
+  recipe = Recipe { ..eight_wedges(), diameter }
   while oven.best_place(recipe) is some(center) { _ = oven.load(recipe, center) }
   expect oven.all_pizzas().size == across * deep
 }
 
 test "equally good places go against the walls, even where those don't line up with the tiles" {
-  var oven = opened(Layout { ..deck(), floor: :rectangular(Rectangle { width: 810, depth: 410 }) })
-  recipe = Recipe { ..margherita(), diameter: 200 }
+  var oven =
+    opened(Layout { ..small_deck(), floor: :rectangular(Rectangle { width: 810, depth: 410 }) })
+  recipe = Recipe { ..eight_wedges(), diameter: 200 }
   while oven.best_place(recipe) is some(center) { _ = oven.load(recipe, center) }
 
   corners = [at(100, 310), at(710, 310), at(100, 100), at(710, 100)]
@@ -341,8 +345,9 @@ test "equally good places go against the walls, even where those don't line up w
 }
 
 test "a gap is found even if only one point in it will do" {
-  var oven = opened(Layout { ..deck(), floor: :rectangular(Rectangle { width: 906, depth: 302 }) })
-  recipe = Recipe { ..margherita(), diameter: 302 }
+  var oven =
+    opened(Layout { ..small_deck(), floor: :rectangular(Rectangle { width: 906, depth: 302 }) })
+  recipe = Recipe { ..eight_wedges(), diameter: 302 }
   _ = oven.load(recipe, at(151, 151))
   _ = oven.load(recipe, at(755, 151))
   expect oven.best_place(recipe) == at(453, 151)
@@ -350,21 +355,21 @@ test "a gap is found even if only one point in it will do" {
 }
 
 test "the best place avoids cold spots, unless the recipe wants cooler stone" {
-  var oven = opened(deck())
-  ids = [at(150, 490), at(490, 490), at(150, 150)].map(center => oven.load(margherita(), center))
+  var oven = opened(small_deck())
+  ids = [at(150, 490), at(490, 490), at(150, 150)].map(center => oven.load(eight_wedges(), center))
   oven.bake(120)
   for id in ids { _ = oven.take_out(id) }
 
-  hot = oven.best_place(margherita()) else panic("the oven is empty")
+  hot = oven.best_place(eight_wedges()) else panic("the oven is empty")
   expect hot.x >= 440 and hot.y <= 200
-  cool = oven.best_place(Recipe { ..margherita(), ideal_floor: 250 }) else panic("it's empty")
+  cool = oven.best_place(Recipe { ..eight_wedges(), ideal_floor: 250 }) else panic("it's empty")
   expect is_near(oven.stone_at(cool.x, cool.y), 253.0, 2.0)
 }
 
 test "a recipe that wants more heat is sent closer to the fire" {
   oven = Oven.new(dome())
   places = [400, 440, 600].filter_map(ideal_floor => oven.best_place(Recipe {
-    ..margherita(),
+    ..eight_wedges(),
     ideal_floor,
   }))
 

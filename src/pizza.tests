@@ -2,7 +2,7 @@ import ./energy { joules_by_part }
 import ./geometry { Rectangle }
 import ./layout { Fire, Layout }
 import ./recipe { Topping }
-import ./samples { deck, dome, is_near, margherita }
+import ./samples { dome, eight_wedges, is_near, small_deck }
 
 // An oven with one pizza in it.
 data Bake { chamber: Chamber, stone: Stone, pizza: Pizza }
@@ -24,8 +24,8 @@ fn Bake.joules(self, layout: Layout) -> F64 {
 }
 
 test "with the burner off and the door closed, no heat is made or lost" {
-  layout = Layout { ..each(deck(), dome()), spare_watts: 0 }
-  var bake = Bake.new(layout, margherita(), Disc { x: 403, y: 451, diameter: 300 })
+  layout = Layout { ..each(small_deck().checked(), dome().checked()), spare_watts: 0 }
+  var bake = Bake.new(layout, eight_wedges().checked(), Disc { x: 403, y: 451, diameter: 300 })
   before = bake.joules(layout)
   for _ in 0..2000 { bake.step() }
 
@@ -48,7 +48,7 @@ test "the thinnest bare pizza heats up steadily beside the hottest fire" {
   }
 
   toppings = [Topping { grams: 0, moisture: 0 }]
-  recipe = Recipe { ..margherita(), diameter: 100, thickness: 1, toppings }
+  recipe = Recipe { ..eight_wedges().checked(), diameter: 100, thickness: 1, toppings }
   var bake = Bake.new(layout, recipe, Disc { x: 50, y: 50, diameter: 100 })
   for _ in 0..3000 {
     earlier = bake.pizza.wedges[0].topping.temperature

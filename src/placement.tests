@@ -3,7 +3,7 @@ import ./chamber { Chamber }
 import ./geometry { Rectangle }
 import ./layout { Fire, Layout }
 import ./recipe { IdealFloor }
-import ./samples { deck }
+import ./samples { small_deck }
 
 // These are slow, plain versions of the rules, which share nothing with the search.
 fn is_plainly_free(space: Space, x: Int, y: Int, diameter: Int) -> Bool {
@@ -74,7 +74,7 @@ test "the search agrees with trying every point, on a floor of the usual size" {
 }
 
 fn expect_plain_best(space: Space, fires: List<Fire>, diameter: Length, ideal: Int) {
-  layout = Layout { ..deck(), floor: space.floor, fires }
+  layout = Layout { ..small_deck().checked(), floor: space.floor, fires }
   stone = Stone.new(layout, Chamber.new(layout))
   temperatures = stone.temperatures()
   costs = List.filled_by(

@@ -1,11 +1,15 @@
 import math { pi }
-import ./geometry { Rectangle }
+import ./input { Rectangle }
 import ./recipe { max_wedges }
-import ./samples { at, deck, is_near }
+import ./samples { at, is_near, small_deck }
+
+fn soaked(layout: input.Layout) -> Stone {
+  checked = layout.checked()
+  Stone.new(checked, Chamber.new(checked))
+}
 
 test "a chilled core draws heat from its four neighbors alike, and none is lost" {
-  var chamber = Chamber.new(deck())
-  var stone = Stone.new(deck(), chamber)
+  var chamber = Chamber.new(small_deck().checked()), stone = soaked(small_deck())
   chilled = 5 * stone.columns + 5
   stone.tiles[chilled].core = 200.0
   stone.finish_step(edit chamber)
@@ -23,17 +27,15 @@ test "a chilled core draws heat from its four neighbors alike, and none is lost"
 }
 
 test "a point reads the tile that it's in, even on a wall" {
-  var stone = Stone.new(deck(), Chamber.new(deck()))
+  var stone = soaked(small_deck())
   for index, edit tile in stone.tiles { tile.surface = F64(index) }
   expect [at(0, 0), at(19, 19), at(20, 0), at(0, 20), at(640, 640)].map(
     x => stone.temperature_at(x)
   ) == [0.0, 0.0, 1.0, 32.0, 1023.0]
 }
 
-fn soaked(layout: Layout) -> Stone { Stone.new(layout, Chamber.new(layout)) }
-
 test "wedges go round from the x axis toward the y axis, starting at the given angle" {
-  var stone = soaked(deck())
+  var stone = soaked(small_deck())
 
   // Each quarter of the floor has its own temperature, in that order.
   for index, edit tile in stone.tiles {
@@ -61,7 +63,7 @@ test "each thin wedge of the smallest pizza rests on the stone" (
   y: Offset,
   degrees: u16,
 ) {
-  stone = soaked(deck())
+  stone = soaked(small_deck())
   var area = 0.0
   for footprint in stone.footprints(Disc { x: 50 + x, y: 50 + y, diameter: 100 }, degrees, 32) {
     expect not footprint.shares.is_empty()
@@ -74,7 +76,7 @@ test "each thin wedge of the smallest pizza rests on the stone" (
 // An empty footprint would turn the whole oven's heat to NaN. The points where the stone is felt
 // repeat every 5 mm and the wedges every 45 degrees, so these are all the ways that it can lie.
 test "however the smallest pizza lies, none of its wedges misses the stone" {
-  stone = soaked(deck())
+  stone = soaked(small_deck())
   for offset in 0..25 {
     disc = Disc { x: 50 + offset % 5, y: 50 + offset / 5, diameter: 100 }
     for degrees in 0..45 {
@@ -92,7 +94,8 @@ test "each footprint has the area and the centroid of its sector" (
   degrees: Degrees,
   count: WedgeCount,
 ) {
-  stone = soaked(Layout { ..deck(), floor: :rectangular(Rectangle { width: 1300, depth: 900 }) })
+  sides = Rectangle { width: 1300, depth: 900 }
+  stone = soaked(input.Layout { ..small_deck(), floor: :rectangular(sides) })
   disc = Disc { x: 850 + x, y: 410 + y, diameter: 801 }
   half_angle = pi / F64(count)
   for wedge, footprint in stone.footprints(disc, degrees, count) {
@@ -116,13 +119,14 @@ test "each footprint has the area and the centroid of its sector" (
 
 test "a pizza that touches all four walls stays on the grid" {
   side = each(100, 101, 119, 120, 122)
-  stone = soaked(Layout { ..deck(), floor: :rectangular(Rectangle { width: side, depth: side }) })
+  sides = Rectangle { width: side, depth: side }
+  stone = soaked(input.Layout { ..small_deck(), floor: :rectangular(sides) })
   disc = Disc { x: side / 2, y: side / 2, diameter: side / 2 * 2 }
   expect is_near(stone.patch(stone.footprints(disc, 0, 1)[0]).temperature, 300.0, 1e-9)
 }
 
 test "the stone loses what a crust gains, and only where it's covered" {
-  var chamber = Chamber.new(deck()), stone = soaked(deck())
+  var chamber = Chamber.new(small_deck().checked()), stone = soaked(small_deck())
   footprint = stone.footprints(Disc { x: 320, y: 320, diameter: 300 }, 0, 1)[0]
   gained = stone.heat(footprint, 100.0) * stone.patch(footprint).area
   stone.finish_step(edit chamber)
@@ -137,7 +141,7 @@ test "the stone loses what a crust gains, and only where it's covered" {
 }
 
 test "covered stone gets nothing from the chamber" {
-  var chamber = Chamber.new(deck()), stone = soaked(deck())
+  var chamber = Chamber.new(small_deck().checked()), stone = soaked(small_deck())
   for edit tile in stone.tiles { (tile.surface, tile.core) = (200.0, 200.0) }
   _ = stone.heat(stone.footprints(Disc { x: 320, y: 320, diameter: 300 }, 0, 8)[0], 200.0)
   stone.finish_step(edit chamber)

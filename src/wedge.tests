@@ -1,9 +1,9 @@
-import ./samples { is_near, margherita }
+import ./samples { eight_wedges, is_near }
 
 const no_heat = Heat { temperature: 20.0, joules: 0.0 }
 const fierce = Heat { temperature: 400.0, joules: 1400.0 }
 
-fn raw(topping: Topping) -> Wedge { Wedge.new(margherita(), topping, 0.01) }
+fn raw(topping: Topping) -> Wedge { Wedge.new(eight_wedges().checked(), topping, 0.01) }
 
 fn baked(topping: Topping, below: Heat, above: Heat) -> Wedge {
   var wedge = raw(topping)

@@ -2,23 +2,22 @@
 
 import ../oven { Oven }
 import ../src/input { Circle, Fire, Layout, Recipe, Rectangle, Topping }
-import ../src/input_samples { heated_deck, quartered, wide_deck }
-import ../src/samples { at, is_near }
+import ../src/samples { at, deck, is_near, margherita, top_heated_deck }
 
 test "frozen dough is refused whether or not the door is open, and uses up no id" {
-  var oven = Oven.new(wide_deck())
-  frozen = Recipe { ..quartered(), start_temperature: -18 }
+  var oven = Oven.new(top_heated_deck())
+  frozen = Recipe { ..margherita(), start_temperature: -18 }
   expect oven.load(frozen, at(450, 320)) fails :bad_recipe(:start_temperature)
   oven.open_door()
   expect oven.load(frozen, each(at(450, 320), at(0, 0))) fails :bad_recipe(:start_temperature)
   expect oven.best_place(frozen) fails :bad_recipe(:start_temperature)
 
-  expect oven.best_place(quartered()) == at(150, 490)
-  expect oven.load(quartered(), at(150, 490)) == 1
+  expect oven.best_place(margherita()) == at(150, 490)
+  expect oven.load(margherita(), at(150, 490)) == 1
 }
 
 test "of several bad fields in a recipe, the first is named" {
-  var oven = Oven.new(wide_deck()), recipe = quartered()
+  var oven = Oven.new(top_heated_deck()), recipe = margherita()
   (recipe.toppings[2].moisture, recipe.toppings[3].moisture) = (101, 101)
   recipe.top.most = 0.0 / 0.0
   expect oven.load(recipe, at(450, 320)) fails :bad_recipe(:topping_moisture(2))
@@ -26,16 +25,16 @@ test "of several bad fields in a recipe, the first is named" {
   expect oven.load(recipe, at(450, 320)) fails :bad_recipe(:topping_moisture(2))
 
   topping = recipe.toppings[3]
-  recipe.toppings = quartered().toppings
+  recipe.toppings = margherita().toppings
   expect oven.load(recipe, at(450, 320)) fails :bad_recipe(:top_limits)
   recipe.toppings = List.filled(each(0, 33), each(recipe.toppings[0], topping))
   expect oven.load(recipe, at(450, 320)) fails :bad_recipe(:wedge_count)
 }
 
 test "no room and a bad diameter are different answers" {
-  oven = Oven.new(wide_deck())
-  expect oven.best_place(Recipe { ..quartered(), diameter: each(700, 5000) }) is none
-  expect oven.best_place(Recipe { ..quartered(), diameter: each(5001, 99) }) fails :bad_recipe(
+  oven = Oven.new(top_heated_deck())
+  expect oven.best_place(Recipe { ..margherita(), diameter: each(700, 5000) }) is none
+  expect oven.best_place(Recipe { ..margherita(), diameter: each(5001, 99) }) fails :bad_recipe(
     :diameter
   )
 }
@@ -47,7 +46,7 @@ test "a layout's first bad field is named, before a door that's too wide" {
     reach,
   })
 
-  var layout = Layout { ..wide_deck(), door_width: 1000, thermostat: 601, fires }
+  var layout = Layout { ..top_heated_deck(), door_width: 1000, thermostat: 601, fires }
   expect Oven.new(layout) fails :out_of_range(:fire_reach(1))
   layout.fires[1].reach = 100
   expect Oven.new(layout) fails :out_of_range(:thermostat)
@@ -58,7 +57,7 @@ test "a layout's first bad field is named, before a door that's too wide" {
 }
 
 test "the floor burner's fields are named after the others, and before a door that's too wide" {
-  var layout = Layout { ..heated_deck(601), room_temperature: 61, floor_watts: -1 }
+  var layout = Layout { ..deck(floor_dial: 601), room_temperature: 61, floor_watts: -1 }
   expect Oven.new(layout) fails :out_of_range(:room_temperature)
   layout.room_temperature = 20
   expect Oven.new(layout) fails :out_of_range(:floor_watts)
@@ -70,7 +69,7 @@ test "the floor burner's fields are named after the others, and before a door th
 
 test "a fire that's off the floor is only reported once every value is in range" {
   fire = Fire { place: Circle { x: 901, y: 0, diameter: 100 }, extra_heat: 30, reach: 100 }
-  var layout = Layout { ..wide_deck(), fires: [fire, fire] }
+  var layout = Layout { ..top_heated_deck(), fires: [fire, fire] }
   expect Oven.new(layout) fails :fire_off_floor(0)
   layout.fires[1].place.x = -1
   expect Oven.new(layout) fails :out_of_range(:fire_x(1))
@@ -79,9 +78,9 @@ test "a fire that's off the floor is only reported once every value is in range"
 }
 
 test "a time that's out of range is refused, and no time passes or is lost" {
-  var oven = Oven.new(wide_deck())
+  var oven = Oven.new(top_heated_deck())
   oven.open_door()
-  id = oven.load(quartered(), at(450, 320))
+  id = oven.load(margherita(), at(450, 320))
   oven.close_door()
   var undisturbed = copy oven
 
@@ -105,7 +104,7 @@ test "a time that's out of range is refused, and no time passes or is lost" {
 }
 
 test "a dial's setting that's out of range is refused, and the dial is named" {
-  var oven = Oven.new(heated_deck(300))
+  var oven = Oven.new(deck())
   expect oven.set_top_dial(each(99, 601)) fails :bad_top_dial
   expect oven.set_floor_dial(each(-1, 601)) fails :bad_floor_dial
   expect (oven.top_dial(), oven.floor_dial()) == (300, 300)
@@ -134,7 +133,7 @@ test "values at the ends of their ranges bake for the longest time without a pan
   })
 
   toppings = [Topping { grams: each(0, Int.max_value()), moisture: each(0, 100) }]
-  recipe = Recipe { ..quartered(), diameter: 100, thickness: 1, toppings, start_temperature: 0 }
+  recipe = Recipe { ..margherita(), diameter: 100, thickness: 1, toppings, start_temperature: 0 }
   oven.open_door()
   id = oven.load(recipe, at(50, 50))
   oven.close_door()

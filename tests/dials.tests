@@ -2,8 +2,7 @@
 
 import ../oven { Oven }
 import ../src/input { Circle, Fire, Layout }
-import ../src/input_samples { heated_deck, quartered, wide_deck }
-import ../src/samples { at, is_near }
+import ../src/samples { at, deck, is_near, margherita, top_heated_deck }
 
 fn Oven.has(self, air: F64, floor: F64) -> Bool {
   is_near(@air_temperature(), air, 0.005)
@@ -12,7 +11,7 @@ fn Oven.has(self, air: F64, floor: F64) -> Bool {
 }
 
 test "with the top dial turned down, the air cools through the walls until it's there" {
-  var oven = Oven.new(wide_deck())
+  var oven = Oven.new(top_heated_deck())
   oven.set_top_dial(250)
   expect oven.top_dial() == 250 and oven.air_temperature() == 300.0
   oven.advance(100)
@@ -24,7 +23,8 @@ test "with the top dial turned down, the air cools through the walls until it's 
 }
 
 test "with the top dial turned up, the top burner only adds what the spare watts allow" {
-  var oven = Oven.new(wide_deck()), weak = Oven.new(Layout { ..wide_deck(), spare_watts: 0 })
+  var oven = Oven.new(top_heated_deck())
+  var weak = Oven.new(Layout { ..top_heated_deck(), spare_watts: 0 })
   oven.set_top_dial(350)
   oven.advance(60_000)
   expect is_near(oven.air_temperature(), 323.14, 0.005)
@@ -40,7 +40,7 @@ test "with no spare watts, hot stone raises the air to a higher top dial, which 
   (top_dial, floor_watts, air, kilowatt_hours) =
     each((300, 3000, 300.39, 2.73), (400, 3000, 400.0, 1.06), (400, 0, 300.0, 0.0))
 
-  var oven = Oven.new(Layout { ..heated_deck(400), spare_watts: 0, floor_watts })
+  var oven = Oven.new(Layout { ..deck(floor_dial: 400), spare_watts: 0, floor_watts })
   oven.set_top_dial(top_dial)
   oven.advance(3_600_000)
   expect is_near(oven.air_temperature(), air, 0.005)
@@ -48,14 +48,14 @@ test "with no spare watts, hot stone raises the air to a higher top dial, which 
 }
 
 test "a round oven loses as much through its walls as the square around it" {
-  var oven = Oven.new(Layout { ..wide_deck(), floor: :round(each(410, 1000)) })
+  var oven = Oven.new(Layout { ..top_heated_deck(), floor: :round(each(410, 1000)) })
   oven.set_top_dial(100)
   oven.advance(100)
   expect is_near(oven.air_temperature(), 299.965, 1e-9)
 }
 
 test "hot stone pushes the air back above a low top dial, once the door is shut" {
-  var oven = Oven.new(Layout { ..wide_deck(), door_width: 900, stone_thickness: 100 })
+  var oven = Oven.new(Layout { ..top_heated_deck(), door_width: 900, stone_thickness: 100 })
   oven.set_top_dial(180)
   oven.open_door()
   for _ in 0..600 {
@@ -69,7 +69,7 @@ test "hot stone pushes the air back above a low top dial, once the door is shut"
 }
 
 test "the floor burner only heats while the floor dial is above the stone" {
-  var oven = Oven.new(heated_deck(200))
+  var oven = Oven.new(deck(floor_dial: 200))
   oven.advance(600_000)
   expect oven.floor_temperature(at(450, 320)) == 300.0 and oven.floor_joules() == 0.0
   for degrees in [600, 0] {
@@ -81,17 +81,17 @@ test "the floor burner only heats while the floor dial is above the stone" {
 }
 
 test "with no floor burner, the floor dial can be set, and has no effect" {
-  var oven = Oven.new(wide_deck())
+  var oven = Oven.new(top_heated_deck())
   oven.set_floor_dial(600)
   oven.advance(10_000)
   expect oven.floor_dial() == 600 and oven.floor_joules() == 0.0
-  expect oven.floor_map() == Oven.new(wide_deck()).floor_map()
+  expect oven.floor_map() == Oven.new(top_heated_deck()).floor_map()
 }
 
 test "each step goes by the dials as they are at its end" {
-  var steady = Oven.new(heated_deck(0))
+  var steady = Oven.new(deck(floor_dial: 0))
   steady.open_door()
-  _ = steady.load(quartered(), at(450, 320))
+  _ = steady.load(margherita(), at(450, 320))
   var fiddled = copy steady
 
   steady.set_top_dial(250)
@@ -110,10 +110,10 @@ test "each step goes by the dials as they are at its end" {
 // fire. For a few seconds, it gives the air more than the walls lose.
 fn with_glowing_pizza(floor_watts: Int) -> Oven {
   fire = Fire { place: Circle { x: 900, y: 320, diameter: 100 }, extra_heat: 100, reach: 600 }
-  layout = Layout { ..wide_deck(), fires: [fire], thermostat: 600, spare_watts: 20_000 }
+  layout = Layout { ..top_heated_deck(), fires: [fire], thermostat: 600, spare_watts: 20_000 }
   var oven = Oven.new(Layout { ..layout, floor_watts })
   oven.open_door()
-  id = oven.load(quartered(), at(700, 320))
+  id = oven.load(margherita(), at(700, 320))
   oven.close_door()
   oven.advance(600_000)
   oven.open_door()

@@ -2,16 +2,15 @@
 
 import ../oven { Oven }
 import ../src/input { Circle, Fire, Layout }
-import ../src/input_samples { heated_deck, quartered }
-import ../src/samples { at, is_near }
+import ../src/samples { at, deck, is_near, margherita }
 
 // Returns a very hot oven that's full of cold pizzas, after a wait.
 fn hot_oven(door_width: Int, is_open: Bool, milliseconds: Int) -> Oven {
   fire = Fire { place: Circle { x: 450, y: 540, diameter: 200 }, extra_heat: 100, reach: 1500 }
-  var oven = Oven.new(Layout { ..heated_deck(300), door_width, fires: [fire], thermostat: 600 })
+  var oven = Oven.new(Layout { ..deck(), door_width, fires: [fire], thermostat: 600 })
   oven.open_door()
   for center in [at(150, 150), at(450, 150), at(750, 150), at(150, 490), at(750, 490)] {
-    _ = oven.load(quartered(), center)
+    _ = oven.load(margherita(), center)
   }
 
   if not is_open { oven.close_door() }
@@ -39,9 +38,9 @@ test "the draft keeps heat from the wedges that are nearest the door" {
 }
 
 test "a door that's left open beside a pizza cools the air, and chills the front of the floor" {
-  var oven = Oven.new(heated_deck(300))
+  var oven = Oven.new(deck())
   oven.open_door()
-  _ = oven.load(quartered(), at(450, 160))
+  _ = oven.load(margherita(), at(450, 160))
   oven.advance(60_000)
   expect is_near(oven.air_temperature(), 292.46, 0.005)
   expect oven.floor_temperature(at(450, 10)) is some(stone) and is_near(stone, 272.78, 0.005)

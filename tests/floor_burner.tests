@@ -3,9 +3,8 @@
 import ../oven { Oven }
 import ../src/energy { cores }
 import ../src/input { Circle, Fire, Layout, Recipe, Rectangle, Topping }
-import ../src/input_samples { heated_deck, quartered }
 import ../src/pizza { PizzaReport }
-import ../src/samples { at, is_near }
+import ../src/samples { at, deck, is_near, margherita }
 
 fn Oven.has_floor_at(self, degrees: F64) -> Bool {
   @floor_temperature(at(450, 320)) is some(stone) and is_near(stone, degrees, 0.005)
@@ -32,8 +31,8 @@ fn has_tops_of(pizza: PizzaReport, browning: F64) -> Bool {
 }
 
 test "the floor burner browns the base more, and its cold spot recovers sooner" {
-  var oven = Oven.new(heated_deck(300))
-  pizza = oven.serve(quartered(), 400)
+  var oven = Oven.new(deck())
+  pizza = oven.serve(margherita(), 400)
   expect pizza.doneness == :ready and has_bases_of(pizza, 52.85) and has_tops_of(pizza, 57.90)
   expect oven.has_floor_at(251.12)
 
@@ -48,21 +47,21 @@ test "an even pizza on even stone browns as unevenly as README.md says" {
     each((300, 8, 20, 52.54, 53.18), (100, 32, 1, 52.70, 65.93))
 
   toppings = List.filled(wedges, Topping { grams, moisture: 65 })
-  var oven = Oven.new(heated_deck(300))
-  pizza = oven.serve(Recipe { ..quartered(), diameter, toppings }, 400)
+  var oven = Oven.new(deck())
+  pizza = oven.serve(Recipe { ..margherita(), diameter, toppings }, 400)
   bases = pizza.wedges.map(wedge => wedge.base).sorted()
   expect is_near(bases[0], palest, 0.005) and is_near(bases[wedges - 1], darkest, 0.005)
 }
 
 test "with no floor watts, the floor dial does nothing" {
-  var oven = Oven.new(Layout { ..heated_deck(each(300, 600)), floor_watts: 0 })
-  expect has_bases_of(oven.serve(quartered(), 400), 41.55) and oven.has_floor_at(226.68)
+  var oven = Oven.new(Layout { ..deck(floor_dial: each(300, 600)), floor_watts: 0 })
+  expect has_bases_of(oven.serve(margherita(), 400), 41.55) and oven.has_floor_at(226.68)
   oven.advance(300_000)
   expect oven.has_floor_at(269.50) and oven.floor_joules() == 0.0
 }
 
 test "a floor that has warmed up bakes thick dough, which otherwise burns on top" {
-  var oven = Oven.new(heated_deck(340))
+  var oven = Oven.new(deck(floor_dial: 340))
   expect oven.floor_map().temperatures.all(temperature => temperature == 300.0)
   expect oven.floor_joules() == 0.0
   oven.advance(60_000)
@@ -71,11 +70,11 @@ test "a floor that has warmed up bakes thick dough, which otherwise burns on top
   expect oven.has_floor_at(329.39) and oven.air_temperature() == 300.0
   expect is_near(oven.floor_joules(), 2_603_137.0, 0.5)
 
-  thick = Recipe { ..quartered(), thickness: 12 }
+  thick = Recipe { ..margherita(), thickness: 12 }
   pizza = oven.serve(thick, 360)
   expect pizza.doneness == :ready and has_bases_of(pizza, 41.92) and has_tops_of(pizza, 38.04)
 
-  var unheated = Oven.new(Layout { ..heated_deck(340), floor_watts: 0 })
+  var unheated = Oven.new(Layout { ..deck(floor_dial: 340), floor_watts: 0 })
   unheated.advance(1_800_000)
   var patient = copy unheated
   expect unheated.serve(thick, 360).doneness == :underdone
@@ -84,7 +83,7 @@ test "a floor that has warmed up bakes thick dough, which otherwise burns on top
 }
 
 test "a floor that gives the air more than the walls lose keeps it above the top dial" {
-  var oven = Oven.new(heated_deck(380))
+  var oven = Oven.new(deck(floor_dial: 380))
   oven.set_top_dial(250)
   oven.advance(3_600_000)
   expect is_near(oven.air_temperature(), 282.20, 0.005) and oven.has_floor_at(353.77)
@@ -93,7 +92,7 @@ test "a floor that gives the air more than the walls lose keeps it above the top
 
 test "the watts are shared over the whole floor map, even behind a wall" {
   var oven = Oven.new(Layout {
-    ..heated_deck(600),
+    ..deck(floor_dial: 600),
     floor: each(:round(401), :rectangular(Rectangle { width: 401, depth: 419 })),
   })
 
@@ -105,7 +104,7 @@ test "the watts are shared over the whole floor map, even behind a wall" {
 
 test "stone that a fire keeps above the floor dial gets nothing, and no other gets its share" {
   fire = Fire { place: Circle { x: 900, y: 320, diameter: 400 }, extra_heat: 50, reach: 300 }
-  var oven = Oven.new(Layout { ..heated_deck(350), fires: [fire] })
+  var oven = Oven.new(Layout { ..deck(floor_dial: 350), fires: [fire] })
   below = oven.floor_map().temperatures.count(temperature => temperature < 350.0)
   oven.advance(100)
   expect below < 1200 and is_near(oven.floor_joules(), 300.0 * F64(below) / 1440.0, 1e-9)
@@ -113,7 +112,7 @@ test "stone that a fire keeps above the floor dial gets nothing, and no other ge
 
 test "the meter never rounds up past what the watts allow" {
   floor_watts = each(1, 7, 333)
-  var oven = Oven.new(Layout { ..heated_deck(600), floor_watts, stone_thickness: 500 })
+  var oven = Oven.new(Layout { ..deck(floor_dial: 600), floor_watts, stone_thickness: 500 })
   for step in 1..=1000 {
     oven.advance(100)
     expect oven.floor_joules() == F64(floor_watts * step * 100) / 1000.0
@@ -124,7 +123,7 @@ test "the weakest burner under the most stone, and the strongest under the least
   (side, stone_thickness, floor_watts, joules) =
     each((5000, 500, 1, 0.1), (100, 10, Int.max_value(), 27_000.0))
 
-  layout = Layout { ..heated_deck(600), floor: :round(side), door_width: 100 }
+  layout = Layout { ..deck(floor_dial: 600), floor: :round(side), door_width: 100 }
   var oven = Oven.new(Layout { ..layout, stone_thickness, floor_watts })
   oven.advance(100)
   expect is_near(oven.floor_joules(), joules, 1e-9)

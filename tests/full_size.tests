@@ -4,28 +4,27 @@
 import random
 import ../oven { Oven }
 import ../src/input { Circle, Fire, Floor, Layout, Recipe, Rectangle, Topping }
-import ../src/input_samples { quartered, wide_deck }
-import ../src/samples { at, is_near }
+import ../src/samples { at, is_near, margherita, top_heated_deck }
 import ./plain { PlainOven }
 
 test "the best place goes by all the stone under the pizza, and by the recipe's own ideal" {
-  var oven = Oven.new(wide_deck())
+  var oven = Oven.new(top_heated_deck())
   oven.open_door()
-  ids = [at(150, 490), at(750, 490)].map(center => oven.load(quartered(), center))
+  ids = [at(150, 490), at(750, 490)].map(center => oven.load(margherita(), center))
   oven.close_door()
   oven.advance(400_000)
   oven.open_door()
   for id in ids { _ = oven.take_out(id) }
 
-  expect oven.best_place(Recipe { ..quartered(), diameter: 400 }) == at(380, 200)
-  expect oven.best_place(Recipe { ..quartered(), diameter: 200, ideal_floor: 230 }) == at(100, 499)
+  expect oven.best_place(Recipe { ..margherita(), diameter: 400 }) == at(380, 200)
+  expect oven.best_place(Recipe { ..margherita(), diameter: 200, ideal_floor: 230 }) == at(100, 499)
 }
 
 test "a large pizza's topping is spread over all of it" {
   toppings = List.filled(4, Topping { grams: 90, moisture: 65 })
-  var oven = Oven.new(wide_deck())
+  var oven = Oven.new(top_heated_deck())
   oven.open_door()
-  id = oven.load(Recipe { ..quartered(), diameter: 450, toppings }, at(450, 320))
+  id = oven.load(Recipe { ..margherita(), diameter: 450, toppings }, at(450, 320))
   oven.close_door()
   oven.advance(400_000)
 
@@ -38,7 +37,7 @@ test "a large pizza's topping is spread over all of it" {
 }
 
 test "a door as wide as the deck drains the air in a minute" {
-  var oven = Oven.new(Layout { ..wide_deck(), door_width: 900 })
+  var oven = Oven.new(Layout { ..top_heated_deck(), door_width: 900 })
   oven.open_door()
   oven.advance(60_000)
   expect is_near(oven.air_temperature(), 266.87, 0.005)
@@ -48,7 +47,7 @@ test "every wider door loses more heat" {
   floor = Floor.rectangular(Rectangle { width: 5000, depth: 100 })
   var narrower = 300.0
   for door_width in 100..=5000 by 100 {
-    var oven = Oven.new(Layout { ..wide_deck(), floor, door_width, spare_watts: 0 })
+    var oven = Oven.new(Layout { ..top_heated_deck(), floor, door_width, spare_watts: 0 })
     oven.open_door()
     oven.advance(100)
     expect oven.air_temperature() < narrower
@@ -120,7 +119,7 @@ fn usual_layout(edit rng: random.Rng, is_round: Bool) -> Layout {
 fn usual_recipe(edit rng: random.Rng) -> Recipe {
   wedges = between(edit rng, 1, 32)
   Recipe {
-    ..quartered(),
+    ..margherita(),
     diameter: between(edit rng, 300, 500),
     thickness: between(edit rng, 1, 20),
     toppings: List.filled_by(wedges, _ => Topping {
@@ -153,10 +152,10 @@ test "the heat agrees with a plain version in ovens of the usual size" (seed: u3
 test "the heat agrees with a plain version through whole bakes of the usual size" {
   fire = Fire { place: Circle { x: 1100, y: 850, diameter: 350 }, extra_heat: 30, reach: 900 }
   floor = Floor.rectangular(Rectangle { width: 1100, depth: 850 })
-  var twins = Twins.new(Layout { ..wide_deck(), floor, door_width: 1000, fires: [fire] })
+  var twins = Twins.new(Layout { ..top_heated_deck(), floor, door_width: 1000, fires: [fire] })
   toppings = [30, 60, 120, 240].map(grams => Topping { grams, moisture: 65 })
   for diameter in [500, 400] {
-    expect twins.load(Recipe { ..quartered(), diameter, toppings }) is not none
+    expect twins.load(Recipe { ..margherita(), diameter, toppings }) is not none
     twins.wait(10_000, is_open: true)
   }
 
@@ -170,8 +169,9 @@ test "the heat agrees with a plain version through whole bakes of the usual size
 // The air falls to the dial, is held there, is pushed above it by the floor, and climbs to it.
 test "the heat agrees with a plain version while the cook works both dials" {
   fire = Fire { place: Circle { x: 900, y: 640, diameter: 200 }, extra_heat: 40, reach: 400 }
-  var twins = Twins.new(Layout { ..wide_deck(), fires: [fire], floor_watts: 60_000, floor_dial: 0 })
-  expect twins.load(quartered()) is not none
+  var twins =
+    Twins.new(Layout { ..top_heated_deck(), fires: [fire], floor_watts: 60_000, floor_dial: 0 })
+  expect twins.load(margherita()) is not none
   for (top, floor, expected_side) in [(280, 300, 0), (280, 500, 1), (600, 0, -1)] {
     twins.set_dials(top, floor)
     twins.wait(5000, is_open: true)
@@ -198,7 +198,7 @@ test "the heat agrees with a plain version when everything is as large as it can
   })
 
   toppings = List.filled_by(32, wedge => Topping { grams: 200 * wedge, moisture: 100 - wedge })
-  recipe = Recipe { ..quartered(), diameter, thickness: 100, toppings, start_temperature: 60 }
+  recipe = Recipe { ..margherita(), diameter, thickness: 100, toppings, start_temperature: 60 }
   expect twins.load(recipe) is not none
   twins.wait(1000, is_open: true)
   twins.set_dials(top: 100, floor: 600)

@@ -3,15 +3,14 @@
 import ../oven { Oven }
 import ../src/geometry { Point }
 import ../src/input { Recipe, Topping }
-import ../src/input_samples { heated_deck, quartered }
 import ../src/pizza { PizzaReport }
-import ../src/samples { at, is_near }
+import ../src/samples { at, deck, is_near, margherita }
 
 // Returns an open oven with a margherita at each place. Their ids count from 1.
 fn loaded_at(centers: [Point]) -> Oven {
-  var oven = Oven.new(heated_deck(300))
+  var oven = Oven.new(deck())
   oven.open_door()
-  for center in centers { _ = oven.load(quartered(), center) }
+  for center in centers { _ = oven.load(margherita(), center) }
   oven
 }
 
@@ -73,7 +72,7 @@ test "while a pizza is out it neither bakes nor cools, and its stone recovers" {
 test "a pizza goes back where it last lay, at its angle, with each wedge's own history" {
   toppings = [32, 40, 48, 56].map(grams => Topping { grams, moisture: 65 })
   var oven = loaded_at([])
-  id = oven.load(Recipe { ..quartered(), toppings }, at(450, 320))
+  id = oven.load(Recipe { ..margherita(), toppings }, at(450, 320))
   oven.wait(200)
   oven.turn(id, 90)
   oven.move(id, at(200, 400))
@@ -99,9 +98,9 @@ test "a pizza that's put back keeps its turn in the list, and uses no new id" {
   var oven = loaded_at([at(150, 480), at(450, 480)])
   id = each(1, 2)
   _ = oven.take_out(id)
-  expect oven.load(quartered(), at(750, 480)) == 3
+  expect oven.load(margherita(), at(750, 480)) == 3
   oven.put_back(id)
-  expect oven.ids() == [1, 2, 3] and oven.load(quartered(), at(450, 160)) == 4
+  expect oven.ids() == [1, 2, 3] and oven.load(margherita(), at(450, 160)) == 4
 }
 
 test "only the pizza that was taken out last can go back, and only while it's out" {
@@ -142,7 +141,7 @@ test "a pizza can't go back onto another, and is remembered until that one is mo
   oven.wait(10)
   pale = oven.take_out(1)
   oven.move(2, at(151, 320))
-  expect oven.load(quartered(), at(749, 320)) == 3
+  expect oven.load(margherita(), at(749, 320)) == 3
 
   before = oven.all_pizzas()
   expect oven.put_back(1) fails :hits_pizza(2)
@@ -162,9 +161,9 @@ test "a pizza can't go back onto another, and is remembered until that one is mo
 
 test "a place isn't kept for a pizza that's out, and taking out the next one forgets it" {
   var oven = loaded_at([])
-  center = oven.best_place(quartered()) else panic("the oven is empty")
-  _ = oven.take_out(oven.load(quartered(), center))
-  expect oven.best_place(quartered()) == center and oven.load(quartered(), center) == 2
+  center = oven.best_place(margherita()) else panic("the oven is empty")
+  _ = oven.take_out(oven.load(margherita(), center))
+  expect oven.best_place(margherita()) == center and oven.load(margherita(), center) == 2
   expect oven.put_back(1) fails :hits_pizza(2)
   _ = oven.take_out(2)
   expect oven.put_back(1) fails :no_such_pizza

@@ -3,12 +3,11 @@
 
 import ../oven { Oven }
 import ../src/energy { cores, joules_by_part }
-import ../src/input { Circle, Fire, Layout, Rectangle }
-import ../src/input_samples { recipe_input }
+import ../src/input { Circle, Fire, Layout, Limits, Rectangle }
 import ../src/layout { FloorDial, Percent, RoomTemperature, StoneThickness, TopDial, Watts }
 import ../src/pizza { PizzaReport }
 import ../src/recipe { Recipe, Topping }
-import ../src/samples { at, is_near, margherita }
+import ../src/samples { at, eight_wedges, is_near }
 import ./plain { PlainOven }
 
 // Floors are small here so that many rushes can be tried. hosts/c/test_oven.c runs the largest.
@@ -71,6 +70,22 @@ fn Build.oven(self) -> Oven {
   oven
 }
 
+// Recipes are generated in the type that has their ranges. This returns one as a game passes it in.
+fn recipe_input(checked: Recipe) -> input.Recipe {
+  input.Recipe {
+    diameter: checked.diameter,
+    thickness: checked.thickness,
+    toppings: checked.toppings.map(topping => input.Topping {
+      grams: topping.grams,
+      moisture: topping.moisture,
+    }),
+    start_temperature: checked.start_temperature,
+    ideal_floor: checked.ideal_floor,
+    base: Limits { least: checked.base.least, most: checked.base.most },
+    top: Limits { least: checked.top.least, most: checked.top.most },
+  }
+}
+
 // Time passes in frames of the given length. A refused action is part of any rush.
 fn act(edit oven: Oven, action: Action, frame: Size) {
   match action {
@@ -112,7 +127,10 @@ fn expect_alike(one: Oven, other: Oven) {
 // Generated actions seldom load enough pizzas for one to be in another's way.
 fn Build.crowded_oven(self) -> Oven {
   var oven = @oven()
-  for _ in 0..3 { act(edit oven, :load(margherita(), 100), frame: 60_000) }
+  for _ in 0..3 {
+    act(edit oven, :load(eight_wedges().checked(), 100), frame: 60_000)
+  }
+
   oven
 }
 
@@ -303,7 +321,7 @@ test "whatever is in the oven, a wider door costs the air its extra loss, and ne
 ) {
   var wide = build.oven(), narrow = Oven.new(Layout { ..build.layout(), door_width })
   narrow.open_door()
-  for action in List.filled(3, Action.load(margherita(), 100)) + actions {
+  for action in List.filled(3, Action.load(eight_wedges().checked(), 100)) + actions {
     // The doors are shut as time passes, so that the step that's tried starts from the same heat.
     shut = if action is :wait(milliseconds, _) { Action.wait(milliseconds, true) } else { action }
     act(edit wide, shut, frame: 60_000)
@@ -362,10 +380,10 @@ test "the heat agrees with a plain version through a whole rush" {
     moisture,
   })
 
-  uneven = Recipe { ..margherita(), toppings, thickness: 2, start_temperature: 5 }
+  uneven = Recipe { ..eight_wedges().checked(), toppings, thickness: 2, start_temperature: 5 }
   handling: List<Action> = [
     :load(uneven, 141),
-    :load(margherita(), 110),
+    :load(eight_wedges().checked(), 110),
     :turn(1, 100),
     :turn(1, 33),
     :take_out(2),

@@ -13,7 +13,7 @@ static void expect(bool is_true, const char *condition, int line) {
   exit(1);
 }
 
-static const oven_Layout deck = {
+static const oven_Layout small_deck = {
   .floor = {.kind = oven_Floor_rectangular, .rectangular = {.width = 640, .depth = 640}},
   .stone_thickness = 30,
   .door_width = 400,
@@ -41,7 +41,7 @@ static oven_Oven build(const oven_Layout *layout) {
 }
 
 static void test_bad_layout(void) {
-  oven_Layout layout = deck;
+  oven_Layout layout = small_deck;
   layout.door_width = 700;
   oven_OvenOrBadLayout built = oven_Oven_new(&layout);
   EXPECT(built.kind == oven_OvenOrBadLayout_failed);
@@ -49,7 +49,7 @@ static void test_bad_layout(void) {
 }
 
 static void test_open_door(void) {
-  oven_Oven oven = build(&deck);
+  oven_Oven oven = build(&small_deck);
   oven_Oven_open_door(&oven);
   oven_Oven_advance(&oven, 30000);
   EXPECT(oven_Oven_air_temperature(&oven) < 300);
@@ -84,7 +84,7 @@ static void take_out(oven_Oven *oven, int64_t id) {
 }
 
 static void test_one_bake(void) {
-  oven_Oven oven = build(&deck);
+  oven_Oven oven = build(&small_deck);
   int64_t id = load_at_best(&oven, &margherita);
   EXPECT(oven_Oven_move(&oven, id, &(oven_Point){320, 320}).kind == oven_NothingOrRefusal_ok);
   EXPECT(oven_Oven_turn(&oven, id, -90).kind == oven_NothingOrRefusal_ok);
@@ -108,7 +108,7 @@ static void test_one_bake(void) {
 }
 
 static void test_put_back(void) {
-  oven_Oven oven = build(&deck);
+  oven_Oven oven = build(&small_deck);
   int64_t id = load_at_best(&oven, &margherita);
   oven_Oven_advance(&oven, 250000);
   oven_PizzaReportOrRefusal pale = oven_Oven_take_out(&oven, id);
@@ -142,7 +142,7 @@ enum { IN_RANGE = -1 };
 
 // Expects `load` and `best_place` to name that field, or to accept the recipe if it's IN_RANGE.
 static void expect_recipe(const oven_Recipe *recipe, int field, int64_t position) {
-  oven_Oven oven = build(&deck);
+  oven_Oven oven = build(&small_deck);
   oven_PointOrNoneOrRefusal best = oven_Oven_best_place(&oven, recipe);
   oven_Oven_open_door(&oven);
   oven_IntOrRefusal loaded = oven_Oven_load(&oven, recipe, &(oven_Point){320, 320});
@@ -258,7 +258,7 @@ static void test_layout_ranges(void) {
   for (size_t i = 0; i < sizeof ranges / sizeof *ranges; i++) {
     for (int try = 0; try < TRIES; try++) {
       for (int j = 0; j < 3; j++) fires[j] = (oven_Fire){{50, 50, 100}, 30, 300};
-      layout = deck;
+      layout = small_deck;
       layout.floor.rectangular = (oven_Rectangle){5000, 5000};
       layout.door_width = 100;
       if (ranges[i].field == oven_LayoutField_floor_diameter) {
@@ -294,7 +294,7 @@ static void test_limits(void) {
 }
 
 static void test_bad_times(void) {
-  oven_Oven oven = build(&deck);
+  oven_Oven oven = build(&small_deck);
   oven_Oven_open_door(&oven);
 
   int64_t bad[] = {INT64_MIN, -1, oven_max_milliseconds + 1, 1800000000000, INT64_MAX};
@@ -319,7 +319,7 @@ static void test_dial_ranges(void) {
     {oven_Oven_set_floor_dial, oven_Oven_floor_dial, 0, oven_Refusal_bad_floor_dial},
   };
 
-  oven_Layout layout = deck;
+  oven_Layout layout = small_deck;
   layout.floor_dial = 300;
   for (size_t i = 0; i < sizeof dials / sizeof *dials; i++) {
     for (int try = 0; try < TRIES; try++) {
@@ -336,7 +336,7 @@ static void test_dial_ranges(void) {
 }
 
 static void test_floor_burner(void) {
-  oven_Layout layout = deck;
+  oven_Layout layout = small_deck;
   layout.floor = (oven_Floor){.kind = oven_Floor_round, .round = oven_max_length};
   layout.floor_watts = 200000;
   oven_Oven oven = build(&layout);
@@ -348,7 +348,7 @@ static void test_floor_burner(void) {
 }
 
 static void test_longest_time(void) {
-  oven_Layout layout = deck;
+  oven_Layout layout = small_deck;
   layout.floor.rectangular.width = 900;
   oven_Oven oven = build(&layout);
   oven_Oven_open_door(&oven);
@@ -364,7 +364,7 @@ static void test_longest_time(void) {
 }
 
 static void test_largest_oven(void) {
-  oven_Layout layout = deck;
+  oven_Layout layout = small_deck;
   layout.floor.rectangular = (oven_Rectangle){oven_max_length, oven_max_length};
   oven_Oven oven = build(&layout);
 
@@ -421,7 +421,7 @@ typedef struct {
 // Bakes a pizza in an oven of its own, and keeps asking about one that other threads also read.
 static void *visit(void *argument) {
   Visit *self = argument;
-  oven_Oven own = build(&deck);
+  oven_Oven own = build(&small_deck);
   int64_t id = load_at_best(&own, &margherita);
   for (int second = 0; second < 100; second++) {
     oven_Oven_advance(&own, 1000);
@@ -441,7 +441,7 @@ static void *visit(void *argument) {
 }
 
 static void test_threads(void) {
-  oven_Oven shared = build(&deck);
+  oven_Oven shared = build(&small_deck);
   load_at_best(&shared, &margherita);
   oven_Oven_advance(&shared, 60000);
   Visit alone = {.shared = &shared};
