@@ -1,26 +1,29 @@
+import ./baking
 import ./energy { joules_by_part }
+import ./floor_burner { FloorBurner }
 import ./geometry { Rectangle }
 import ./layout { Fire, Layout }
 import ./recipe { Topping }
 import ./samples { dome, eight_wedges, is_near, small_deck }
 
 // An oven with one pizza in it.
-data Bake { chamber: Chamber, stone: Stone, pizza: Pizza }
+data Bake { pizzas: List<Pizza>, stone: Stone, chamber: Chamber, floor_burner: FloorBurner }
 
 fn Bake.new(layout: Layout, recipe: Recipe, place: Disc) -> Bake {
   chamber = Chamber.new(layout)
   stone = Stone.new(layout, chamber)
-  Bake { pizza: Pizza.new(1, recipe, place, stone), chamber, stone }
+  pizza = Pizza.new(1, recipe, place, stone)
+  Bake { pizzas: [pizza], stone, chamber, floor_burner: FloorBurner.new(layout) }
 }
 
 fn Bake.step(edit self) {
-  @pizza.bake(edit @stone, edit @chamber)
-  @stone.finish_step(edit @chamber)
-  @chamber.finish_step()
+  baking.step(edit @pizzas, edit @stone, edit @chamber, edit @floor_burner)
 }
 
+fn Bake.wedges(self) -> [Wedge] { @pizzas[0].wedges }
+
 fn Bake.joules(self, layout: Layout) -> F64 {
-  joules_by_part(layout, @chamber, @stone, [@pizza]).sum()
+  joules_by_part(layout, @chamber, @stone, @pizzas).sum()
 }
 
 test "with the burner off and the door closed, no heat is made or lost" {
@@ -29,7 +32,7 @@ test "with the burner off and the door closed, no heat is made or lost" {
   before = bake.joules(layout)
   for _ in 0..2000 { bake.step() }
 
-  expect bake.pizza.wedges.all(wedge => wedge.top > 10.0)
+  expect bake.wedges().all(wedge => wedge.top > 10.0)
   expect is_near(bake.joules(layout), before, 0.01)
 }
 
@@ -51,10 +54,10 @@ test "the thinnest bare pizza heats up steadily beside the hottest fire" {
   recipe = Recipe { ..eight_wedges().checked(), diameter: 100, thickness: 1, toppings }
   var bake = Bake.new(layout, recipe, Disc { x: 50, y: 50, diameter: 100 })
   for _ in 0..3000 {
-    earlier = bake.pizza.wedges[0].topping.temperature
+    earlier = bake.wedges()[0].topping.temperature
     bake.step()
-    expect earlier - 0.01 < bake.pizza.wedges[0].topping.temperature <= 1200.0
+    expect earlier - 0.01 < bake.wedges()[0].topping.temperature <= 1200.0
   }
 
-  expect bake.pizza.wedges[0].top == 100.0 and bake.pizza.wedges[0].base == 100.0
+  expect bake.wedges()[0].top == 100.0 and bake.wedges()[0].base == 100.0
 }
