@@ -1,10 +1,7 @@
 import ./src/input { Rectangle, Topping }
 import ./src/recipe { Doneness }
 import ./src/samples { at, dome, eight_wedges, is_near, small_deck }
-
-fn Oven.stone_at(self, x: Int, y: Int) -> F64 {
-  @floor_temperature(at(x, y)) else panic("the tests ask about points on the floor")
-}
+import ./tests/helpers { bake, look, opened, serve, stone_at }
 
 test "an oven that can't be built is refused" {
   expect Oven.new(Layout { ..small_deck(), door_width: 700 }) fails :door_too_wide
@@ -19,7 +16,7 @@ test "an idle oven stays at its thermostat" {
 
 test "the floor starts hotter near the fire, and has no temperature behind a wall" {
   oven = Oven.new(dome())
-  expect oven.stone_at(500, 100) == 400.0 and is_near(oven.stone_at(500, 790), 514.0, 1.0)
+  expect stone_at(oven, 500, 100) == 400.0 and is_near(stone_at(oven, 500, 790), 514.0, 1.0)
   expect oven.floor_temperature(each(at(20, 20), at(-1, 500), at(500, 1001))) is none
 }
 
@@ -33,40 +30,20 @@ test "the map covers a floor whose sides aren't a whole number of tiles" {
 }
 
 test "an open door cools the air and the front of the floor, and they recover when it's shut" {
-  var oven = Oven.new(small_deck())
-  oven.open_door()
+  var oven = opened(small_deck())
   oven.advance(30_000)
-  chilled = oven.stone_at(320, 50)
-  expect oven.air_temperature() < 299.0 and chilled < oven.stone_at(320, 600) - 5.0
+  chilled = stone_at(oven, 320, 50)
+  expect oven.air_temperature() < 299.0 and chilled < stone_at(oven, 320, 600) - 5.0
 
   oven.close_door()
   oven.advance(30_000)
-  expect oven.air_temperature() == 300.0 and oven.stone_at(320, 50) > chilled + 3.0
-}
-
-fn opened(layout: Layout) -> Oven {
-  var oven = Oven.new(layout)
-  oven.open_door()
-  oven
-}
-
-fn Oven.look(self, id: PizzaId) -> PizzaReport {
-  @pizza(id) else panic("the tests look at pizzas that are in the oven")
-}
-
-// Bakes with the door closed, and then opens it again.
-fn Oven.bake(edit self, seconds: Size) {
-  @close_door()
-  @advance(seconds * 1000)
-  @open_door()
+  expect oven.air_temperature() == 300.0 and stone_at(oven, 320, 50) > chilled + 3.0
 }
 
 // Returns how the first wedge of a pizza is after baking alone in the middle of a deck.
 fn first_wedge(recipe: Recipe, seconds: Size) -> pizza.WedgeReport {
-  var oven = opened(small_deck())
-  id = oven.load(recipe, at(320, 320))
-  oven.bake(seconds)
-  oven.take_out(id).wedges[0]
+  var oven = Oven.new(small_deck())
+  serve(edit oven, recipe, at(320, 320), seconds).wedges[0]
 }
 
 test "a pizza goes only where it's clear of the walls, the fire and the others" {
@@ -123,7 +100,7 @@ test "handling a pizza or the door neither warms the oven nor loses time" {
   quiet.advance(30)
   busy.advance(30)
   expect busy.air_temperature() == quiet.air_temperature() and quiet.air_temperature() < chilled
-  expect busy.floor_map() == quiet.floor_map() and busy.look(id) == quiet.look(id)
+  expect busy.floor_map() == quiet.floor_map() and look(busy, id) == look(quiet, id)
 }
 
 test "on a deck, a pizza is ready in six or seven minutes, and burnt in ten" {
@@ -131,8 +108,8 @@ test "on a deck, a pizza is ready in six or seven minutes, and burnt in ten" {
   id = oven.load(eight_wedges(), at(320, 320))
   var seen = List<Doneness>()
   for seconds in [240, 150, 210] {
-    oven.bake(seconds)
-    seen.push(oven.look(id).doneness)
+    bake(edit oven, seconds)
+    seen.push(look(oven, id).doneness)
   }
 
   expect seen == [:underdone, :ready, :burnt]
@@ -143,9 +120,9 @@ test "one wet wedge keeps the whole pizza from being ready" {
   recipe.toppings[5] = Topping { grams: 50, moisture: 90 }
   recipe.base.least = 30.0  // A heavy topping also chills its crust, but this is about its top.
   id = oven.load(recipe, at(320, 320))
-  oven.bake(390)
+  bake(edit oven, 390)
 
-  report = oven.look(id)
+  report = look(oven, id)
   expect report.doneness == :underdone
   for index, wedge in report.wedges {
     expect wedge.base_doneness == :ready and (wedge.top_doneness == :ready) == (index != 5)
@@ -166,28 +143,28 @@ test "a thick crust, or a cold one, browns later" {
 test "a pizza leaves a cold spot, which fades slowly and gives the next one a pale base" {
   var oven = opened(small_deck())
   first = oven.load(eight_wedges(), at(160, 480))
-  oven.bake(390)
+  bake(edit oven, 390)
   _ = oven.take_out(first)
-  chilled = oven.stone_at(160, 480)
-  expect chilled < 250.0 and oven.stone_at(480, 160) > 299.0
+  chilled = stone_at(oven, 160, 480)
+  expect chilled < 250.0 and stone_at(oven, 480, 160) > 299.0
 
   var rested = copy oven
-  rested.bake(300)
-  expect chilled + 15.0 < rested.stone_at(160, 480) < 285.0
+  bake(edit rested, 300)
+  expect chilled + 15.0 < stone_at(rested, 160, 480) < 285.0
 
   on_cold = oven.load(eight_wedges(), at(160, 480))
   on_fresh = oven.load(eight_wedges(), at(480, 160))
-  oven.bake(390)
-  expect oven.look(on_fresh).doneness == :ready
-  expect oven.look(on_cold).wedges.all(wedge => wedge.base_doneness == :underdone)
+  bake(edit oven, 390)
+  expect look(oven, on_fresh).doneness == :ready
+  expect look(oven, on_cold).wedges.all(wedge => wedge.base_doneness == :underdone)
 }
 
 test "a thicker stone holds more heat, so it's chilled less and browns the base more" {
   bakes = [10, 20, 30, 60, 500].map(stone_thickness => {
     var oven = opened(Layout { ..small_deck(), stone_thickness })
     id = oven.load(eight_wedges(), at(320, 320))
-    oven.bake(200)
-    (oven.stone_at(320, 320), oven.look(id).wedges[0].base)
+    bake(edit oven, 200)
+    (stone_at(oven, 320, 320), look(oven, id).wedges[0].base)
   })
 
   for i in 1..bakes.size {
@@ -203,17 +180,17 @@ test "pizzas compete for a weak burner" {
     _ = crowded.load(eight_wedges(), center)
   }
 
-  alone.bake(300)
-  crowded.bake(300)
+  bake(edit alone, 300)
+  bake(edit crowded, 300)
   expect crowded.air_temperature() < alone.air_temperature() - 30.0
-  expect crowded.look(id).wedges[0].top < alone.look(id).wedges[0].top - 10.0
+  expect look(crowded, id).wedges[0].top < look(alone, id).wedges[0].top - 10.0
 }
 
 test "an open door leaves the wedges that face it pale" {
   var oven = opened(small_deck())
   id = oven.load(eight_wedges(), at(320, 200))
   oven.advance(300_000)
-  wedges = oven.look(id).wedges
+  wedges = look(oven, id).wedges
   expect wedges[5].top < wedges[1].top / 2.0
 }
 
@@ -228,22 +205,22 @@ test "turns add up, in either direction and of any size" {
     (Int.min_value(), 359),
   ] {
     oven.turn(id, degrees)
-    expect oven.look(id).angle == angle
+    expect look(oven, id).angle == angle
   }
 }
 
 test "a quarter turn keeps each wedge's browning, and brings two others to the fire" {
   var oven = opened(dome())
   id = oven.load(eight_wedges(), at(500, 500))
-  oven.bake(45)
-  before = oven.look(id).wedges
+  bake(edit oven, 45)
+  before = look(oven, id).wedges
   expect before.find_max_by(wedge => wedge.top) is some(1 | 2)
 
   oven.turn(id, 90)
-  expect oven.look(id).wedges == before
+  expect look(oven, id).wedges == before
 
-  oven.bake(15)
-  after = oven.look(id).wedges
+  bake(edit oven, 15)
+  after = look(oven, id).wedges
   expect List.filled_by(8, i => after[i].base - before[i].base).find_max_by(gain => gain)
     is some(0 | 7)
 }
@@ -261,22 +238,22 @@ test "a pizza bakes by its place and angle, however it came by them" {
   roundabout.turn(id, -65)
   if is_moved_last { roundabout.move(id, at(500, 500)) }
 
-  direct.bake(45)
-  roundabout.bake(45)
-  expect roundabout.look(id) == direct.look(id) and roundabout.floor_map() == direct.floor_map()
+  bake(edit direct, 45)
+  bake(edit roundabout, 45)
+  expect look(roundabout, id) == look(direct, id) and roundabout.floor_map() == direct.floor_map()
 
   // The fire is at 90 degrees, which is where the last two wedges meet.
-  expect direct.look(id).wedges.find_max_by(wedge => wedge.top) is some(6 | 7)
+  expect look(direct, id).wedges.find_max_by(wedge => wedge.top) is some(6 | 7)
 }
 
 test "beside a fire, a pizza is only ever ready if it's turned" {
   is_turned = each(false, true)
   var oven = opened(dome())
   id = oven.load(eight_wedges(), at(500, 500))
-  oven.bake(50)
+  bake(edit oven, 50)
   if is_turned { oven.turn(id, 180) }
-  while oven.look(id).doneness == :underdone { oven.bake(1) }
-  expect oven.look(id).doneness == if is_turned { Doneness.ready } else { Doneness.burnt }
+  while look(oven, id).doneness == :underdone { bake(edit oven, 1) }
+  expect look(oven, id).doneness == if is_turned { Doneness.ready } else { Doneness.burnt }
 }
 
 test "a pizza can move across its own place, but not onto another's" {
@@ -286,23 +263,24 @@ test "a pizza can move across its own place, but not onto another's" {
   oven.move(id, at(190, 150))
   expect oven.move(id, at(191, 150)) fails :hits_pizza(2)
   expect oven.move(id, at(149, 150)) fails :off_floor
-  expect oven.look(id).place.center() == at(190, 150)
+  expect look(oven, id).place.center() == at(190, 150)
 }
 
 test "a pizza that's moved to fresh stone keeps its history, and its base browns faster" {
   var stayed = opened(small_deck())
   id = stayed.load(eight_wedges(), at(160, 480))
   stayed.turn(id, 30)
-  stayed.bake(200)
+  bake(edit stayed, 200)
 
   var moved = copy stayed
   moved.move(id, at(480, 160))
-  expect moved.look(id).wedges == stayed.look(id).wedges and moved.look(id).angle == 30
+  expect look(moved, id).wedges == look(stayed, id).wedges and look(moved, id).angle == 30
 
-  stayed.bake(100)
-  moved.bake(100)
-  expect moved.look(id).wedges[0].base > stayed.look(id).wedges[0].base + 3.0
-  expect moved.stone_at(160, 480) > stayed.stone_at(160, 480) and moved.stone_at(480, 160) < 270.0
+  bake(edit stayed, 100)
+  bake(edit moved, 100)
+  expect look(moved, id).wedges[0].base > look(stayed, id).wedges[0].base + 3.0
+  expect stone_at(moved, 160, 480) > stone_at(stayed, 160, 480)
+    and stone_at(moved, 480, 160) < 270.0
 }
 
 test "on an even floor, the best places fill a deck without wasting room" {
@@ -357,13 +335,13 @@ test "a gap is found even if only one point in it will do" {
 test "the best place avoids cold spots, unless the recipe wants cooler stone" {
   var oven = opened(small_deck())
   ids = [at(150, 490), at(490, 490), at(150, 150)].map(center => oven.load(eight_wedges(), center))
-  oven.bake(120)
+  bake(edit oven, 120)
   for id in ids { _ = oven.take_out(id) }
 
   hot = oven.best_place(eight_wedges()) else panic("the oven is empty")
   expect hot.x >= 440 and hot.y <= 200
   cool = oven.best_place(Recipe { ..eight_wedges(), ideal_floor: 250 }) else panic("it's empty")
-  expect is_near(oven.stone_at(cool.x, cool.y), 253.0, 2.0)
+  expect is_near(stone_at(oven, cool.x, cool.y), 253.0, 2.0)
 }
 
 test "a recipe that wants more heat is sent closer to the fire" {
@@ -373,7 +351,7 @@ test "a recipe that wants more heat is sent closer to the fire" {
     ideal_floor,
   }))
 
-  [mild, hot, fierce] = places.map(center => oven.stone_at(center.x, center.y)) else {
+  [mild, hot, fierce] = places.map(center => stone_at(oven, center.x, center.y)) else {
     panic("the oven is empty")
   }
 

@@ -2,7 +2,8 @@
 
 import ../oven { Oven }
 import ../src/input { Circle, Fire, Layout, Recipe, Rectangle, Topping }
-import ../src/samples { at, deck, is_near, margherita, top_heated_deck }
+import ../src/samples { at, deck, margherita, top_heated_deck }
+import ./helpers { all_round_to, bases, look, opened, tops }
 
 test "frozen dough is refused whether or not the door is open, and uses up no id" {
   var oven = Oven.new(top_heated_deck())
@@ -78,8 +79,7 @@ test "a fire that's off the floor is only reported once every value is in range"
 }
 
 test "a time that's out of range is refused, and no time passes or is lost" {
-  var oven = Oven.new(top_heated_deck())
-  oven.open_door()
+  var oven = opened(top_heated_deck())
   id = oven.load(margherita(), at(450, 320))
   oven.close_door()
   var undisturbed = copy oven
@@ -93,11 +93,9 @@ test "a time that's out of range is refused, and no time passes or is lost" {
   undisturbed.advance(400_000)
   expect oven.pizza(id) == undisturbed.pizza(id) and oven.floor_map() == undisturbed.floor_map()
 
-  pizza = oven.pizza(id) else panic("it's in the oven")
+  pizza = look(oven, id)
   expect pizza.doneness == :ready
-  for wedge in pizza.wedges {
-    expect is_near(wedge.base, 41.55, 0.005) and is_near(wedge.top, 57.89, 0.005)
-  }
+  expect all_round_to(bases(pizza), 41.55) and all_round_to(tops(pizza), 57.89)
 
   oven.advance(3_600_000)
   expect oven.pizza(id)?.doneness == :burnt

@@ -2,13 +2,8 @@
 
 import ../oven { Oven }
 import ../src/input { Circle, Fire, Layout }
-import ../src/samples { at, deck, is_near, margherita, top_heated_deck }
-
-fn Oven.has(self, air: F64, floor: F64) -> Bool {
-  is_near(@air_temperature(), air, 0.005)
-    and @floor_temperature(at(450, 320)) is some(stone)
-    and is_near(stone, floor, 0.005)
-}
+import ../src/samples { at, deck, is_near, top_heated_deck }
+import ./helpers { bake, opened, rounds_to, stone_at }
 
 test "with the top dial turned down, the air cools through the walls until it's there" {
   var oven = Oven.new(top_heated_deck())
@@ -17,9 +12,9 @@ test "with the top dial turned down, the air cools through the walls until it's 
   oven.advance(100)
   expect is_near(oven.air_temperature(), 299.965, 1e-9)
   oven.advance(59_900)
-  expect oven.has(air: 281.88, floor: 297.87)
+  expect rounds_to(oven.air_temperature(), 281.88) and rounds_to(stone_at(oven, 450, 320), 297.87)
   oven.advance(540_000)
-  expect oven.air_temperature() == 250.0 and oven.has(air: 250.0, floor: 278.80)
+  expect oven.air_temperature() == 250.0 and rounds_to(stone_at(oven, 450, 320), 278.80)
 }
 
 test "with the top dial turned up, the top burner only adds what the spare watts allow" {
@@ -27,9 +22,9 @@ test "with the top dial turned up, the top burner only adds what the spare watts
   var weak = Oven.new(Layout { ..top_heated_deck(), spare_watts: 0 })
   oven.set_top_dial(350)
   oven.advance(60_000)
-  expect is_near(oven.air_temperature(), 323.14, 0.005)
+  expect rounds_to(oven.air_temperature(), 323.14)
   oven.advance(540_000)
-  expect oven.air_temperature() == 350.0 and oven.has(air: 350.0, floor: 325.27)
+  expect oven.air_temperature() == 350.0 and rounds_to(stone_at(oven, 450, 320), 325.27)
 
   weak.set_top_dial(350)
   weak.advance(60_000)
@@ -43,8 +38,8 @@ test "with no spare watts, hot stone raises the air to a higher top dial, which 
   var oven = Oven.new(Layout { ..deck(floor_dial: 400), spare_watts: 0, floor_watts })
   oven.set_top_dial(top_dial)
   oven.advance(3_600_000)
-  expect is_near(oven.air_temperature(), air, 0.005)
-  expect is_near(oven.floor_joules() / 3.6e6, kilowatt_hours, 0.005)
+  expect rounds_to(oven.air_temperature(), air)
+  expect rounds_to(oven.floor_joules() / 3.6e6, kilowatt_hours)
 }
 
 test "a round oven loses as much through its walls as the square around it" {
@@ -77,7 +72,8 @@ test "the floor burner only heats while the floor dial is above the stone" {
     oven.advance(10_000)
   }
 
-  expect oven.floor_joules() == 30_000.0 and oven.has(air: 300.0, floor: 300.24)
+  expect oven.floor_joules() == 30_000.0
+  expect rounds_to(oven.air_temperature(), 300.0) and rounds_to(stone_at(oven, 450, 320), 300.24)
 }
 
 test "with no floor burner, the floor dial can be set, and has no effect" {
@@ -89,9 +85,7 @@ test "with no floor burner, the floor dial can be set, and has no effect" {
 }
 
 test "each step goes by the dials as they are at its end" {
-  var steady = Oven.new(deck(floor_dial: 0))
-  steady.open_door()
-  _ = steady.load(margherita(), at(450, 320))
+  var steady = opened(deck(floor_dial: 0), [at(450, 320)])
   var fiddled = copy steady
 
   steady.set_top_dial(250)
@@ -111,13 +105,9 @@ test "each step goes by the dials as they are at its end" {
 fn with_glowing_pizza(floor_watts: Int) -> Oven {
   fire = Fire { place: Circle { x: 900, y: 320, diameter: 100 }, extra_heat: 100, reach: 600 }
   layout = Layout { ..top_heated_deck(), fires: [fire], thermostat: 600, spare_watts: 20_000 }
-  var oven = Oven.new(Layout { ..layout, floor_watts })
-  oven.open_door()
-  id = oven.load(margherita(), at(700, 320))
-  oven.close_door()
-  oven.advance(600_000)
-  oven.open_door()
-  oven.move(id, at(150, 320))
+  var oven = opened(Layout { ..layout, floor_watts }, [at(700, 320)])
+  bake(edit oven, 600)
+  oven.move(1, at(150, 320))
   oven.close_door()
   oven
 }
@@ -138,11 +128,9 @@ test "a glowing pizza that's put back only pushes the air up if there's a floor 
   var oven = with_glowing_pizza(floor_watts)
   oven.open_door()
   _ = oven.take_out(1)
-  oven.close_door()
-  oven.advance(60_000)
+  bake(edit oven, 60)
   expect oven.air_temperature() == 600.0
 
-  oven.open_door()
   oven.put_back(1)
   oven.close_door()
   oven.advance(500)

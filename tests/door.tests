@@ -2,17 +2,14 @@
 
 import ../oven { Oven }
 import ../src/input { Circle, Fire, Layout }
-import ../src/samples { at, deck, is_near, margherita }
+import ../src/samples { at, deck, is_near }
+import ./helpers { look, opened, rounds_to, stone_at }
 
 // Returns a very hot oven that's full of cold pizzas, after a wait.
 fn hot_oven(door_width: Int, is_open: Bool, milliseconds: Int) -> Oven {
   fire = Fire { place: Circle { x: 450, y: 540, diameter: 200 }, extra_heat: 100, reach: 1500 }
-  var oven = Oven.new(Layout { ..deck(), door_width, fires: [fire], thermostat: 600 })
-  oven.open_door()
-  for center in [at(150, 150), at(450, 150), at(750, 150), at(150, 490), at(750, 490)] {
-    _ = oven.load(margherita(), center)
-  }
-
+  centers = [at(150, 150), at(450, 150), at(750, 150), at(150, 490), at(750, 490)]
+  var oven = opened(Layout { ..deck(), door_width, fires: [fire], thermostat: 600 }, centers)
   if not is_open { oven.close_door() }
   oven.advance(milliseconds)
   oven
@@ -26,22 +23,20 @@ test "in a hot, full oven, an open door cools the air, and a wider one cools it 
     (900, true, 598.82, 514.28),
   )
 
-  expect is_near(hot_oven(door_width, is_open, 100).air_temperature(), after_a_step, 0.005)
+  expect rounds_to(hot_oven(door_width, is_open, 100).air_temperature(), after_a_step)
 
   // These are specified to 0.02, and the last seems to have been rounded twice, from 514.2747.
   expect is_near(hot_oven(door_width, is_open, 10_000).air_temperature(), after_ten_seconds, 0.0055)
 }
 
 test "the draft keeps heat from the wedges that are nearest the door" {
-  pizza = hot_oven(400, is_open: true, milliseconds: 100).pizza(1) else panic("it's in the oven")
-  for index, top in [0.15, 0.20, 0.08, 0.03] { expect is_near(pizza.wedges[index].top, top, 0.005) }
+  pizza = look(hot_oven(400, is_open: true, milliseconds: 100), 1)
+  for index, top in [0.15, 0.20, 0.08, 0.03] { expect rounds_to(pizza.wedges[index].top, top) }
 }
 
 test "a door that's left open beside a pizza cools the air, and chills the front of the floor" {
-  var oven = Oven.new(deck())
-  oven.open_door()
-  _ = oven.load(margherita(), at(450, 160))
+  var oven = opened(deck(), [at(450, 160)])
   oven.advance(60_000)
-  expect is_near(oven.air_temperature(), 292.46, 0.005)
-  expect oven.floor_temperature(at(450, 10)) is some(stone) and is_near(stone, 272.78, 0.005)
+  expect rounds_to(oven.air_temperature(), 292.46)
+  expect rounds_to(stone_at(oven, 450, 10), 272.78)
 }

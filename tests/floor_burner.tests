@@ -3,43 +3,20 @@
 import ../oven { Oven }
 import ../src/energy { cores }
 import ../src/input { Circle, Fire, Layout, Recipe, Rectangle, Topping }
-import ../src/pizza { PizzaReport }
 import ../src/samples { at, deck, is_near, margherita }
-
-fn Oven.has_floor_at(self, degrees: F64) -> Bool {
-  @floor_temperature(at(450, 320)) is some(stone) and is_near(stone, degrees, 0.005)
-}
-
-// Bakes a pizza in the middle of the deck, and takes it out.
-fn Oven.serve(edit self, recipe: Recipe, seconds: Int) -> PizzaReport {
-  @open_door()
-  id = @load(recipe, at(450, 320))
-  @close_door()
-  @advance(seconds * 1000)
-  @open_door()
-  pizza = @take_out(id)
-  @close_door()
-  pizza
-}
-
-fn has_bases_of(pizza: PizzaReport, browning: F64) -> Bool {
-  pizza.wedges.all(wedge => is_near(wedge.base, browning, 0.005))
-}
-
-fn has_tops_of(pizza: PizzaReport, browning: F64) -> Bool {
-  pizza.wedges.all(wedge => is_near(wedge.top, browning, 0.005))
-}
+import ./helpers { all_round_to, bases, rounds_to, serve, stone_at, tops }
 
 test "the floor burner browns the base more, and its cold spot recovers sooner" {
   var oven = Oven.new(deck())
-  pizza = oven.serve(margherita(), 400)
-  expect pizza.doneness == :ready and has_bases_of(pizza, 52.85) and has_tops_of(pizza, 57.90)
-  expect oven.has_floor_at(251.12)
+  pizza = serve(edit oven, margherita(), at(450, 320), 400)
+  expect pizza.doneness == :ready
+  expect all_round_to(bases(pizza), 52.85) and all_round_to(tops(pizza), 57.90)
+  expect rounds_to(stone_at(oven, 450, 320), 251.12)
 
   // This is specified to 0.1%. It varies by 4 J with whether the cores even out before the burner.
   expect is_near(oven.floor_joules() / 144_464.0, 1.0, 0.001)
   oven.advance(300_000)
-  expect oven.has_floor_at(299.90)
+  expect rounds_to(stone_at(oven, 450, 320), 299.90)
 }
 
 test "an even pizza on even stone browns as unevenly as README.md says" {
@@ -48,16 +25,17 @@ test "an even pizza on even stone browns as unevenly as README.md says" {
 
   toppings = List.filled(wedges, Topping { grams, moisture: 65 })
   var oven = Oven.new(deck())
-  pizza = oven.serve(Recipe { ..margherita(), diameter, toppings }, 400)
-  bases = pizza.wedges.map(wedge => wedge.base).sorted()
-  expect is_near(bases[0], palest, 0.005) and is_near(bases[wedges - 1], darkest, 0.005)
+  pizza = serve(edit oven, Recipe { ..margherita(), diameter, toppings }, at(450, 320), 400)
+  sorted = bases(pizza).sorted()
+  expect rounds_to(sorted[0], palest) and rounds_to(sorted[wedges - 1], darkest)
 }
 
 test "with no floor watts, the floor dial does nothing" {
   var oven = Oven.new(Layout { ..deck(floor_dial: each(300, 600)), floor_watts: 0 })
-  expect has_bases_of(oven.serve(margherita(), 400), 41.55) and oven.has_floor_at(226.68)
+  pizza = serve(edit oven, margherita(), at(450, 320), 400)
+  expect all_round_to(bases(pizza), 41.55) and rounds_to(stone_at(oven, 450, 320), 226.68)
   oven.advance(300_000)
-  expect oven.has_floor_at(269.50) and oven.floor_joules() == 0.0
+  expect rounds_to(stone_at(oven, 450, 320), 269.50) and oven.floor_joules() == 0.0
 }
 
 test "a floor that has warmed up bakes thick dough, which otherwise burns on top" {
@@ -65,28 +43,29 @@ test "a floor that has warmed up bakes thick dough, which otherwise burns on top
   expect oven.floor_map().temperatures.all(temperature => temperature == 300.0)
   expect oven.floor_joules() == 0.0
   oven.advance(60_000)
-  expect oven.has_floor_at(302.19) and oven.floor_joules() == 180_000.0
+  expect rounds_to(stone_at(oven, 450, 320), 302.19) and oven.floor_joules() == 180_000.0
   oven.advance(1_740_000)
-  expect oven.has_floor_at(329.39) and oven.air_temperature() == 300.0
+  expect rounds_to(stone_at(oven, 450, 320), 329.39) and oven.air_temperature() == 300.0
   expect is_near(oven.floor_joules(), 2_603_137.0, 0.5)
 
   thick = Recipe { ..margherita(), thickness: 12 }
-  pizza = oven.serve(thick, 360)
-  expect pizza.doneness == :ready and has_bases_of(pizza, 41.92) and has_tops_of(pizza, 38.04)
+  pizza = serve(edit oven, thick, at(450, 320), 360)
+  expect pizza.doneness == :ready
+  expect all_round_to(bases(pizza), 41.92) and all_round_to(tops(pizza), 38.04)
 
   var unheated = Oven.new(Layout { ..deck(floor_dial: 340), floor_watts: 0 })
   unheated.advance(1_800_000)
   var patient = copy unheated
-  expect unheated.serve(thick, 360).doneness == :underdone
-  burnt = patient.serve(thick, 500)
-  expect burnt.doneness == :burnt and has_bases_of(burnt, 20.90)
+  expect serve(edit unheated, thick, at(450, 320), 360).doneness == :underdone
+  burnt = serve(edit patient, thick, at(450, 320), 500)
+  expect burnt.doneness == :burnt and all_round_to(bases(burnt), 20.90)
 }
 
 test "a floor that gives the air more than the walls lose keeps it above the top dial" {
   var oven = Oven.new(deck(floor_dial: 380))
   oven.set_top_dial(250)
   oven.advance(3_600_000)
-  expect is_near(oven.air_temperature(), 282.20, 0.005) and oven.has_floor_at(353.77)
+  expect rounds_to(oven.air_temperature(), 282.20) and rounds_to(stone_at(oven, 450, 320), 353.77)
   expect is_near(oven.floor_joules(), 9_801_844.0, 0.5)
 }
 

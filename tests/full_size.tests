@@ -4,17 +4,14 @@
 import random
 import ../oven { Oven }
 import ../src/input { Circle, Fire, Floor, Layout, Recipe, Rectangle, Topping }
-import ../src/samples { at, is_near, margherita, top_heated_deck }
+import ../src/samples { at, margherita, top_heated_deck }
+import ./helpers { all_round_to, bake, bases, opened, rounds_to, serve, tops }
 import ./plain { PlainOven }
 
 test "the best place goes by all the stone under the pizza, and by the recipe's own ideal" {
-  var oven = Oven.new(top_heated_deck())
-  oven.open_door()
-  ids = [at(150, 490), at(750, 490)].map(center => oven.load(margherita(), center))
-  oven.close_door()
-  oven.advance(400_000)
-  oven.open_door()
-  for id in ids { _ = oven.take_out(id) }
+  var oven = opened(top_heated_deck(), [at(150, 490), at(750, 490)])
+  bake(edit oven, 400)
+  for id in [1, 2] { _ = oven.take_out(id) }
 
   expect oven.best_place(Recipe { ..margherita(), diameter: 400 }) == at(380, 200)
   expect oven.best_place(Recipe { ..margherita(), diameter: 200, ideal_floor: 230 }) == at(100, 499)
@@ -23,32 +20,23 @@ test "the best place goes by all the stone under the pizza, and by the recipe's 
 test "a large pizza's topping is spread over all of it" {
   toppings = List.filled(4, Topping { grams: 90, moisture: 65 })
   var oven = Oven.new(top_heated_deck())
-  oven.open_door()
-  id = oven.load(Recipe { ..margherita(), diameter: 450, toppings }, at(450, 320))
-  oven.close_door()
-  oven.advance(400_000)
-
-  pizza = oven.pizza(id) else panic("it's in the oven")
+  pizza = serve(edit oven, Recipe { ..margherita(), diameter: 450, toppings }, at(450, 320), 400)
   expect pizza.doneness == :ready
-  for wedge in pizza.wedges {
-    expect is_near(wedge.base, 40.73, 0.005) and is_near(wedge.top, 57.89, 0.005)
-    expect is_near(wedge.topping_water, 17.63, 0.005)
-  }
+  expect all_round_to(bases(pizza), 40.73) and all_round_to(tops(pizza), 57.89)
+  expect all_round_to(pizza.wedges.map(wedge => wedge.topping_water), 17.63)
 }
 
 test "a door as wide as the deck drains the air in a minute" {
-  var oven = Oven.new(Layout { ..top_heated_deck(), door_width: 900 })
-  oven.open_door()
+  var oven = opened(Layout { ..top_heated_deck(), door_width: 900 })
   oven.advance(60_000)
-  expect is_near(oven.air_temperature(), 266.87, 0.005)
+  expect rounds_to(oven.air_temperature(), 266.87)
 }
 
 test "every wider door loses more heat" {
   floor = Floor.rectangular(Rectangle { width: 5000, depth: 100 })
   var narrower = 300.0
   for door_width in 100..=5000 by 100 {
-    var oven = Oven.new(Layout { ..top_heated_deck(), floor, door_width, spare_watts: 0 })
-    oven.open_door()
+    var oven = opened(Layout { ..top_heated_deck(), floor, door_width, spare_watts: 0 })
     oven.advance(100)
     expect oven.air_temperature() < narrower
     narrower = oven.air_temperature()
@@ -59,8 +47,7 @@ test "every wider door loses more heat" {
 type Twins { oven: Oven, plain: PlainOven }
 
 fn Twins.new(layout: Layout) -> Twins {
-  var oven = Oven.new(layout)
-  oven.open_door()
+  var oven = opened(layout)
   Twins { oven, plain: PlainOven.new(layout) }
 }
 

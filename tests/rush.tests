@@ -8,6 +8,7 @@ import ../src/layout { FloorDial, Percent, RoomTemperature, StoneThickness, TopD
 import ../src/pizza { PizzaReport }
 import ../src/recipe { Recipe, Topping }
 import ../src/samples { at, eight_wedges, is_near }
+import ./helpers { opened }
 import ./plain { PlainOven }
 
 // Floors are small here so that many rushes can be tried. hosts/c/test_oven.c runs the largest.
@@ -64,11 +65,7 @@ fn Build.layout(self) -> Layout {
   }
 }
 
-fn Build.oven(self) -> Oven {
-  var oven = Oven.new(@layout())
-  oven.open_door()
-  oven
-}
+fn Build.oven(self) -> Oven { opened(@layout()) }
 
 // Recipes are generated in the type that has their ranges. This returns one as a game passes it in.
 fn recipe_input(checked: Recipe) -> input.Recipe {
@@ -319,8 +316,7 @@ test "whatever is in the oven, a wider door costs the air its extra loss, and ne
   door_width: NarrowDoor,
   actions: List<Action>,
 ) {
-  var wide = build.oven(), narrow = Oven.new(Layout { ..build.layout(), door_width })
-  narrow.open_door()
+  var wide = build.oven(), narrow = opened(Layout { ..build.layout(), door_width })
   for action in List.filled(3, Action.load(eight_wedges().checked(), 100)) + actions {
     // The doors are shut as time passes, so that the step that's tried starts from the same heat.
     shut = if action is :wait(milliseconds, _) { Action.wait(milliseconds, true) } else { action }
