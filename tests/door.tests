@@ -2,8 +2,8 @@
 
 import ../oven { Oven }
 import ../src/input { Circle, Fire, Layout }
-import ../src/samples { at, deck, is_near }
-import ./helpers { look, opened, rounds_to, stone_at }
+import ../src/samples { at, deck }
+import ./helpers { each_rounds_to, look, opened, rounds_to, stone_at, tops }
 
 // Returns a very hot oven that's full of cold pizzas, after a wait.
 fn hot_oven(door_width: Int, is_open: Bool, milliseconds: Int) -> Oven {
@@ -20,18 +20,16 @@ test "in a hot, full oven, an open door cools the air, and a wider one cools it 
     (400, false, 599.05, 532.48),
     (400, true, 598.95, 525.07),
     (600, true, 598.90, 520.67),
-    (900, true, 598.82, 514.28),
+    (900, true, 598.82, 514.27),
   )
 
   expect rounds_to(hot_oven(door_width, is_open, 100).air_temperature(), after_a_step)
-
-  // These are specified to 0.02, and the last seems to have been rounded twice, from 514.2747.
-  expect is_near(hot_oven(door_width, is_open, 10_000).air_temperature(), after_ten_seconds, 0.0055)
+  expect rounds_to(hot_oven(door_width, is_open, 10_000).air_temperature(), after_ten_seconds)
 }
 
 test "the draft keeps heat from the wedges that are nearest the door" {
   pizza = look(hot_oven(400, is_open: true, milliseconds: 100), 1)
-  for index, top in [0.15, 0.20, 0.08, 0.03] { expect rounds_to(pizza.wedges[index].top, top) }
+  expect each_rounds_to(tops(pizza), [0.15, 0.20, 0.08, 0.03])
 }
 
 test "a door that's left open beside a pizza cools the air, and chills the front of the floor" {

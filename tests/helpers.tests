@@ -48,3 +48,7 @@ pub fn rounds_to(actual: F64, figure: F64) -> Bool { is_near(actual, figure, 0.0
 pub fn all_round_to(actual: [F64], figure: F64) -> Bool {
   actual.all(value => rounds_to(value, figure))
 }
+
+pub fn each_rounds_to(actual: [F64], figures: [F64]) -> Bool {
+  actual.size == figures.size and every i, value in actual { rounds_to(value, figures[i]) }
+}

@@ -3,14 +3,11 @@
 import ../oven { Oven }
 import ../src/input { Recipe, Topping }
 import ../src/samples { at, deck, is_near, margherita }
-import ./helpers { all_round_to, bake, bases, look, opened, rounds_to, stone_at, tops }
+import ./helpers {
+  all_round_to, bake, bases, each_rounds_to, look, opened, rounds_to, stone_at, tops,
+}
 
 fn Oven.ids(self) -> List<Int> { @all_pizzas().map(pizza => pizza.id) }
-
-fn expect_near(actual: [F64], expected: [F64], tolerance: F64 = 0.005) {
-  expect actual.size == expected.size
-  for index, value in actual { expect is_near(value, expected[index], tolerance) }
-}
 
 test "a pizza that's put back at once bakes exactly as one that stayed in" {
   var oven = opened(deck(), [at(450, 320)]), stayed = opened(deck(), [at(450, 320)])
@@ -61,15 +58,13 @@ test "a pizza goes back where it last lay, at its angle, with each wedge's own h
 
   back = look(oven, id)
   expect back.place.center() == at(200, 400) and back.angle == 90
-  expect_near(tops(back), [35.48, 23.85, 16.16, 10.97])
+  expect each_rounds_to(tops(back), [35.48, 23.85, 16.16, 10.97])
 
   bake(edit oven, 100)
   baked = look(oven, id)
   expect baked.doneness == :burnt
-  expect_near(bases(baked), [54.80, 54.60, 53.10, 54.13])
-
-  // These are specified to 0.1, and seem to have been rounded twice, as from 44.4847 to 44.485.
-  expect_near(tops(baked), [65.53, 44.49, 30.66, 21.32], tolerance: 0.0055)
+  expect each_rounds_to(bases(baked), [54.80, 54.60, 53.10, 54.13])
+  expect each_rounds_to(tops(baked), [65.53, 44.48, 30.66, 21.31])
 }
 
 test "a pizza that's put back keeps its turn in the list, and uses no new id" {
