@@ -6,7 +6,7 @@ import ../oven { Oven }
 import ../src/input { Circle, Fire, Floor, Layout, Recipe, Rectangle, Topping }
 import ../src/samples { at, margherita, top_heated_deck }
 import ./helpers { all_round_to, bake, bases, opened, rounds_to, serve, tops }
-import ./plain { PlainOven }
+import ./twins { Twins }
 
 test "the best place goes by all the stone under the pizza, and by the recipe's own ideal" {
   var oven = opened(top_heated_deck(), [at(150, 490), at(750, 490)])
@@ -41,35 +41,6 @@ test "every wider door loses more heat" {
     expect oven.air_temperature() < narrower
     narrower = oven.air_temperature()
   }
-}
-
-// An oven and its plain version, which are compared after each wait.
-type Twins { oven: Oven, plain: PlainOven }
-
-fn Twins.new(layout: Layout) -> Twins {
-  var oven = opened(layout)
-  Twins { oven, plain: PlainOven.new(layout) }
-}
-
-// Returns none if there's no room.
-fn Twins.load(edit self, recipe: Recipe) -> Int? {
-  id = @oven.load(recipe, try @oven.best_place(recipe))
-  @plain.load(id, recipe)
-  id
-}
-
-fn Twins.set_dials(edit self, top: Int, floor: Int) {
-  @oven.set_top_dial(top)
-  @oven.set_floor_dial(floor)
-  (@plain.top_dial, @plain.floor_dial) = (top, floor)
-}
-
-fn Twins.wait(edit self, milliseconds: Int, is_open: Bool) {
-  if not is_open { @oven.close_door() }
-  @oven.advance(milliseconds)
-  @oven.open_door()
-  @plain.wait(milliseconds, is_open, @oven.all_pizzas())
-  @plain.expect_to_match(@oven)
 }
 
 // Generated numbers lean toward the ends of their ranges, and these are spread evenly.
@@ -127,8 +98,8 @@ test "the heat agrees with a plain version in ovens of the usual size" (seed: u3
       twins.oven.move(id, at(rng.below(1400), rng.below(1400))) catch _ {}
     }
 
-    twins.wait(between(edit rng, 100, 1000), is_open: true)
-    twins.wait(between(edit rng, 100, 1000), is_open: false)
+    twins.wait(between(edit rng, 100, 1000), :open)
+    twins.wait(between(edit rng, 100, 1000), :shut)
     if rng.below(2) == 0 {
       twins.set_dials(top: between(edit rng, 100, 600), floor: between(edit rng, 0, 600))
     }
@@ -143,14 +114,14 @@ test "the heat agrees with a plain version through whole bakes of the usual size
   toppings = [30, 60, 120, 240].map(grams => Topping { grams, moisture: 65 })
   for diameter in [500, 400] {
     expect twins.load(Recipe { ..margherita(), diameter, toppings }) is not none
-    twins.wait(10_000, is_open: true)
+    twins.wait(10_000, :open)
   }
 
-  twins.wait(300_000, is_open: false)
+  twins.wait(300_000, :shut)
   wedges = twins.oven.take_out(1).wedges
   expect wedges[0].topping_water == 0.0 and wedges[3].topping_water > 0.0
-  twins.wait(30_000, is_open: true)
-  twins.wait(30_000, is_open: false)
+  twins.wait(30_000, :open)
+  twins.wait(30_000, :shut)
 }
 
 // The air falls to the dial, is held there, is pushed above it by the floor, and climbs to it.
@@ -161,8 +132,8 @@ test "the heat agrees with a plain version while the cook works both dials" {
   expect twins.load(margherita()) is not none
   for (top, floor, expected_side) in [(280, 300, 0), (280, 500, 1), (600, 0, -1)] {
     twins.set_dials(top, floor)
-    twins.wait(5000, is_open: true)
-    twins.wait(150_000, is_open: false)
+    twins.wait(5000, :open)
+    twins.wait(150_000, :shut)
     air = twins.oven.air_temperature()
     expect (air > F64(top), air < F64(top)) == (expected_side > 0, expected_side < 0)
   }
@@ -187,7 +158,7 @@ test "the heat agrees with a plain version when everything is as large as it can
   toppings = List.filled_by(32, wedge => Topping { grams: 200 * wedge, moisture: 100 - wedge })
   recipe = Recipe { ..margherita(), diameter, thickness: 100, toppings, start_temperature: 60 }
   expect twins.load(recipe) is not none
-  twins.wait(1000, is_open: true)
+  twins.wait(1000, :open)
   twins.set_dials(top: 100, floor: 600)
-  twins.wait(300, is_open: false)
+  twins.wait(300, :shut)
 }

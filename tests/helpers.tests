@@ -14,12 +14,27 @@ pub fn opened(layout: Layout, margheritas: [Point] = []) -> Oven {
   oven
 }
 
-// Lets time pass with the door shut, and then opens it.
-pub fn bake(edit oven: Oven, seconds: Int) {
-  oven.close_door()
-  oven.advance(seconds * 1000)
+pub type Door = open | shut
+
+// Lets time pass with the door open or shut, and then leaves it open for the cook. That takes one
+// call of `advance`, or else one for each frame, as in a game.
+pub fn wait(edit oven: Oven, milliseconds: Int, door: Door, frame_milliseconds: Int? = none) {
+  match door {
+    :open => oven.open_door()
+    :shut => oven.close_door()
+  }
+
+  if frame_milliseconds is some(frame) {
+    for _ in 0..milliseconds / frame { oven.advance(frame) }
+    oven.advance(milliseconds % frame)
+  } else {
+    oven.advance(milliseconds)
+  }
+
   oven.open_door()
 }
+
+pub fn bake(edit oven: Oven, seconds: Int) { wait(edit oven, seconds * 1000, :shut) }
 
 // Loads a pizza, bakes it and takes it out. This leaves the door shut.
 pub fn serve(edit oven: Oven, recipe: Recipe, center: Point, seconds: Int) -> PizzaReport {

@@ -8,8 +8,8 @@ import ../src/layout { FloorDial, Percent, RoomTemperature, StoneThickness, TopD
 import ../src/pizza { PizzaReport }
 import ../src/recipe { Recipe, Topping }
 import ../src/samples { at, eight_wedges, is_near }
-import ./helpers { opened }
-import ./plain { PlainOven }
+import ./helpers { Door, opened, wait }
+import ./twins { Twins }
 
 // Floors are small here so that many rushes can be tried. hosts/c/test_oven.c runs the largest.
 type Side = Int where 200 <= it <= 400
@@ -36,7 +36,7 @@ type Action =
   | move(Id, u8, u8)
   | take_out(Id)
   | put_back(Id)
-  | wait(Milliseconds, Bool)
+  | wait(Milliseconds, Door)
   | set_top_dial(TopDial)
   | set_floor_dial(FloorDial)
 
@@ -83,8 +83,8 @@ fn recipe_input(checked: Recipe) -> input.Recipe {
   }
 }
 
-// Time passes in frames of the given length. A refused action is part of any rush.
-fn act(edit oven: Oven, action: Action, frame: Size) {
+// A refused action is part of any rush.
+fn act(edit oven: Oven, action: Action, frame_milliseconds: Int? = none) {
   match action {
     :load(base, diameter) => {
       recipe = recipe_input(Recipe { ..base, diameter })
@@ -94,12 +94,7 @@ fn act(edit oven: Oven, action: Action, frame: Size) {
     :move(id, x, y) => oven.move(id, at(50 + Int(x), 50 + Int(y))) catch _ {}
     :take_out(id) => { _ = oven.take_out(id) } catch _ {}
     :put_back(id) => oven.put_back(id) catch _ {}
-    :wait(milliseconds, is_closed) => {
-      if is_closed { oven.close_door() }
-      for _ in 0..milliseconds / frame { oven.advance(frame) }
-      oven.advance(milliseconds % frame)
-      oven.open_door()
-    }
+    :wait(milliseconds, door) => wait(edit oven, milliseconds, door, frame_milliseconds)
     :set_top_dial(degrees) => expect oven.set_top_dial(degrees) succeeds
     :set_floor_dial(degrees) => expect oven.set_floor_dial(degrees) succeeds
   }
@@ -108,8 +103,8 @@ fn act(edit oven: Oven, action: Action, frame: Size) {
 test "the frame rate makes no difference" (build: Build, actions: List<Action>, frame: u8) {
   var smooth = build.oven(), jerky = build.oven()
   for action in actions {
-    act(edit smooth, action, frame: Int(frame) + 1)
-    act(edit jerky, action, frame: 60_000)
+    act(edit smooth, action, frame_milliseconds: Int(frame) + 1)
+    act(edit jerky, action)
   }
 
   expect_alike(smooth, jerky)
@@ -124,9 +119,7 @@ fn expect_alike(one: Oven, other: Oven) {
 // Generated actions seldom load enough pizzas for one to be in another's way.
 fn Build.crowded_oven(self) -> Oven {
   var oven = @oven()
-  for _ in 0..3 {
-    act(edit oven, :load(eight_wedges().checked(), 100), frame: 60_000)
-  }
+  for _ in 0..3 { act(edit oven, :load(eight_wedges().checked(), 100)) }
 
   oven
 }
@@ -144,8 +137,8 @@ test "taking pizzas out and putting them straight back changes no bake" (
       anxious.put_back(pizza.id)
     }
 
-    act(edit calm, action, frame: 60_000)
-    act(edit anxious, action, frame: 60_000)
+    act(edit calm, action)
+    act(edit anxious, action)
     expect_alike(calm, anxious)
   }
 }
@@ -158,7 +151,7 @@ test "the last pizza out can go back as it was, after any action that leaves its
   var oven = build.crowded_oven(), last_out: PizzaReport? = none
   for action in [Action.take_out(first_out)][..] + actions {
     if action is :take_out(id) and oven.pizza(id) is some(pizza) { last_out = pizza }
-    act(edit oven, action, frame: 60_000)
+    act(edit oven, action)
     if action is :put_back(id) and last_out?.id == id and oven.pizza(id) is not none {
       last_out = none
     }
@@ -191,7 +184,7 @@ test "nothing gets colder than ice or hotter than the fire, and no topping gets 
     F64(build.thermostat + (build.thermostat - build.room_temperature) * build.extra_heat / 100 + 1)
   for action in without_top_dial(actions) {
     earlier = oven.all_pizzas()
-    act(edit oven, action, frame: 60_000)
+    act(edit oven, action)
     expect 0.0 <= oven.air_temperature() <= F64(build.thermostat)
     expect oven.floor_map().temperatures.all(temperature => 0.0 <= temperature <= hottest)
 
@@ -210,7 +203,7 @@ test "whatever the dials do, nothing gets colder than ice or hotter than the hot
 ) {
   var oven = build.oven()
   for action in actions {
-    act(edit oven, action, frame: 60_000)
+    act(edit oven, action)
     expect 0.0 <= oven.air_temperature() <= 1200.0
     expect oven.floor_map().temperatures.all(temperature => 0.0 <= temperature <= 1200.0)
   }
@@ -226,9 +219,9 @@ test "with both burners off and the door closed, the oven loses just what its pi
 ) {
   var oven = Build { ..build, spare_watts: 0, floor_watts: 0 }.oven()
   for action in without_top_dial(actions) {
-    act(edit oven, action, frame: 60_000)
+    act(edit oven, action)
     before = joules_in(oven)
-    act(edit oven, :wait(2000, true), frame: 60_000)
+    act(edit oven, :wait(2000, :shut))
 
     var gained = 0.0, held = 0.0
     for index, joules in joules_in(oven) {
@@ -248,7 +241,7 @@ test "the meter shows what the floor burner adds, which is within its watts and 
 ) {
   var oven = build.oven(), milliseconds = 0
   for action in actions {
-    act(edit oven, action, frame: 60_000)
+    act(edit oven, action)
     if action is :wait(waited, _) { milliseconds += waited }
 
     var unheated = copy oven
@@ -275,10 +268,9 @@ test "the meter shows what the floor burner adds, which is within its watts and 
 }
 
 // Returns where one more step would leave the air.
-fn air_after_step(oven: Oven, is_open: Bool) -> F64 {
+fn air_after_step(oven: Oven, door: Door) -> F64 {
   var trial = copy oven
-  if is_open { trial.open_door() } else { trial.close_door() }
-  trial.advance(100)
+  wait(edit trial, 100, door)
   trial.air_temperature()
 }
 
@@ -302,9 +294,9 @@ test "whatever is in the oven, an open door costs the air its own loss, and neve
   actions: List<Action>,
 ) {
   var oven = build.crowded_oven()
-  for action in [Action.wait(0, true)][..] + actions {
-    act(edit oven, action, frame: 60_000)
-    (shut, open) = (air_after_step(oven, is_open: false), air_after_step(oven, is_open: true))
+  for action in [Action.wait(0, :shut)][..] + actions {
+    act(edit oven, action)
+    (shut, open) = (air_after_step(oven, :shut), air_after_step(oven, :open))
     expect_only_door_loss(oven, build.width, usual: shut, airier: open)
   }
 }
@@ -319,41 +311,33 @@ test "whatever is in the oven, a wider door costs the air its extra loss, and ne
   var wide = build.oven(), narrow = opened(Layout { ..build.layout(), door_width })
   for action in List.filled(3, Action.load(eight_wedges().checked(), 100)) + actions {
     // The doors are shut as time passes, so that the step that's tried starts from the same heat.
-    shut = if action is :wait(milliseconds, _) { Action.wait(milliseconds, true) } else { action }
-    act(edit wide, shut, frame: 60_000)
-    act(edit narrow, shut, frame: 60_000)
+    shut = if action is :wait(milliseconds, _) { Action.wait(milliseconds, :shut) } else { action }
+    act(edit wide, shut)
+    act(edit narrow, shut)
     expect_alike(wide, narrow)
 
-    (usual, airier) = (air_after_step(narrow, is_open: true), air_after_step(wide, is_open: true))
+    (usual, airier) = (air_after_step(narrow, :open), air_after_step(wide, :open))
     expect_only_door_loss(wide, build.width - door_width, usual, airier)
   }
 }
 
-// Plays a rush in the oven and in its plain version, and compares them after each action.
-fn compare_with_plain(build: Build, actions: [Action]) -> Oven {
-  var oven = build.oven()
-  var plain = PlainOven.new(build.layout())
-  for action in actions {
-    id = oven.next_id
-    act(edit oven, action, frame: 16)
-    if action is :load(base, diameter) and oven.pizza(id) is not none {
-      plain.load(id, recipe_input(Recipe { ..base, diameter }))
+// Time passes as it would in a game at about 60 frames a second.
+fn Twins.act(edit self, action: Action) {
+  match action {
+    :load(base, diameter) => _ = @load(recipe_input(Recipe { ..base, diameter }))
+    :turn(_, _) | :move(_, _, _) | :take_out(_) | :put_back(_) => {
+      act(edit @oven, action)
+      @expect_to_match()
     }
-
-    if action is :set_top_dial(degrees) { plain.top_dial = degrees }
-    if action is :set_floor_dial(degrees) { plain.floor_dial = degrees }
-    if action is :wait(milliseconds, is_closed) {
-      plain.wait(milliseconds, not is_closed, oven.all_pizzas())
-    }
-
-    plain.expect_to_match(oven)
+    :wait(milliseconds, door) => @wait(milliseconds, door, frame_milliseconds: 16)
+    :set_top_dial(degrees) => @set_dials(top: degrees)
+    :set_floor_dial(degrees) => @set_dials(floor: degrees)
   }
-
-  oven
 }
 
 test "the heat agrees with a plain version" (build: Build, actions: List<Action>) {
-  _ = compare_with_plain(build, actions)
+  var twins = Twins.new(build.layout())
+  for action in actions { twins.act(action) }
 }
 
 // Generated rushes are mostly too short to boil a topping dry, or to turn one pizza twice.
@@ -390,8 +374,11 @@ test "the heat agrees with a plain version through a whole rush" {
     :put_back(1),
   ]
 
-  actions = handling.flat_map(action => [action, :wait(3_030, false), :wait(14_020, true)])
-  [first, third] = compare_with_plain(build, actions).all_pizzas() else panic("two are left")
+  actions = handling.flat_map(action => [action, :wait(3_030, :open), :wait(14_020, :shut)])
+  var twins = Twins.new(build.layout())
+  for action in actions { twins.act(action) }
+
+  [first, third] = twins.oven.all_pizzas() else panic("two are left")
   expect first.place.center() == at(170, 95) and (first.angle, third.angle) == (133, 290)
   expect first.wedges[1].topping_water == 0.0 and first.wedges[4].topping_water > 0.0
   expect first.wedges.all(wedge => wedge.base > 5.0 and wedge.top > 1.0)
