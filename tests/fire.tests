@@ -1,9 +1,10 @@
-// Where a fire's heat goes and where it comes from, on a deck of the usual size.
+// Where a fire's heat goes and where it comes from.
 
 import ../oven { Oven }
 import ../src/input { Circle, Fire, Layout }
-import ../src/samples { at, deck, margherita, top_heated_deck }
-import ./helpers { rounds_to, serve, stone_at }
+import ../src/recipe { Doneness }
+import ../src/samples { at, deck, dome, eight_wedges, is_near, margherita, top_heated_deck }
+import ./helpers { bake, look, opened, rounds_to, serve, stone_at }
 
 const fire = Fire { place: Circle { x: 450, y: 590, diameter: 100 }, extra_heat: 30, reach: 500 }
 
@@ -13,6 +14,22 @@ test "the air starts at the thermostat, and the stone near a fire starts hotter"
   for (y, degrees) in [(520, 383.90), (320, 351.99)] {
     expect rounds_to(stone_at(oven, 450, y), degrees)
   }
+}
+
+test "the floor starts hotter near the fire, and has no temperature behind a wall" {
+  oven = Oven.new(dome())
+  expect stone_at(oven, 500, 100) == 400.0 and is_near(stone_at(oven, 500, 790), 514.0, 1.0)
+  expect oven.floor_temperature(each(at(20, 20), at(-1, 500), at(500, 1001))) is none
+}
+
+test "beside a fire, a pizza is only ever ready if it's turned" {
+  is_turned = each(false, true)
+  var oven = opened(dome())
+  id = oven.load(eight_wedges(), at(500, 500))
+  bake(edit oven, 50)
+  if is_turned { oven.turn(id, 180) }
+  while look(oven, id).doneness == :underdone { bake(edit oven, 1) }
+  expect look(oven, id).doneness == if is_turned { Doneness.ready } else { Doneness.burnt }
 }
 
 // Returns the air's temperature after five pizzas, with no watts to make up for them.

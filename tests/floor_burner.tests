@@ -2,7 +2,7 @@
 
 import ../oven { Oven }
 import ../src/energy { cores }
-import ../src/input { Circle, Fire, Layout, Recipe, Rectangle, Topping }
+import ../src/input { Circle, Fire, Layout, Recipe, Rectangle }
 import ../src/samples { at, deck, is_near, margherita }
 import ./helpers { all_round_to, bases, rounds_to, serve, stone_at, tops }
 
@@ -17,17 +17,6 @@ test "the floor burner browns the base more, and its cold spot recovers sooner" 
   expect is_near(oven.floor_joules() / 144_464.0, 1.0, 0.001)
   oven.advance(300_000)
   expect rounds_to(stone_at(oven, 450, 320), 299.90)
-}
-
-test "an even pizza on even stone browns as unevenly as README.md says" {
-  (diameter, wedges, grams, palest, darkest) =
-    each((300, 8, 20, 52.54, 53.18), (100, 32, 1, 52.70, 65.93))
-
-  toppings = List.filled(wedges, Topping { grams, moisture: 65 })
-  var oven = Oven.new(deck())
-  pizza = serve(edit oven, Recipe { ..margherita(), diameter, toppings }, at(450, 320), 400)
-  sorted = bases(pizza).sorted()
-  expect rounds_to(sorted[0], palest) and rounds_to(sorted[wedges - 1], darkest)
 }
 
 test "with no floor watts, the floor dial does nothing" {

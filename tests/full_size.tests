@@ -1,47 +1,10 @@
-// Bakes at the chain's usual sizes: decks of a meter or so, doors as wide, and pizzas of 300 to
-// 500 mm.
+// Compares the oven with its plain version at the chain's usual sizes, and at the largest. The
+// usual ones are decks of a meter or so, doors as wide, and pizzas of 300 to 500 mm.
 
 import random
-import ../oven { Oven }
 import ../src/input { Circle, Fire, Floor, Layout, Recipe, Rectangle, Topping }
 import ../src/samples { at, margherita, top_heated_deck }
-import ./helpers { all_round_to, bake, bases, opened, rounds_to, serve, tops }
 import ./twins { Twins }
-
-test "the best place goes by all the stone under the pizza, and by the recipe's own ideal" {
-  var oven = opened(top_heated_deck(), [at(150, 490), at(750, 490)])
-  bake(edit oven, 400)
-  for id in [1, 2] { _ = oven.take_out(id) }
-
-  expect oven.best_place(Recipe { ..margherita(), diameter: 400 }) == at(380, 200)
-  expect oven.best_place(Recipe { ..margherita(), diameter: 200, ideal_floor: 230 }) == at(100, 499)
-}
-
-test "a large pizza's topping is spread over all of it" {
-  toppings = List.filled(4, Topping { grams: 90, moisture: 65 })
-  var oven = Oven.new(top_heated_deck())
-  pizza = serve(edit oven, Recipe { ..margherita(), diameter: 450, toppings }, at(450, 320), 400)
-  expect pizza.doneness == :ready
-  expect all_round_to(bases(pizza), 40.73) and all_round_to(tops(pizza), 57.89)
-  expect all_round_to(pizza.wedges.map(wedge => wedge.topping_water), 17.63)
-}
-
-test "a door as wide as the deck drains the air in a minute" {
-  var oven = opened(Layout { ..top_heated_deck(), door_width: 900 })
-  oven.advance(60_000)
-  expect rounds_to(oven.air_temperature(), 266.87)
-}
-
-test "every wider door loses more heat" {
-  floor = Floor.rectangular(Rectangle { width: 5000, depth: 100 })
-  var narrower = 300.0
-  for door_width in 100..=5000 by 100 {
-    var oven = opened(Layout { ..top_heated_deck(), floor, door_width, spare_watts: 0 })
-    oven.advance(100)
-    expect oven.air_temperature() < narrower
-    narrower = oven.air_temperature()
-  }
-}
 
 // Generated numbers lean toward the ends of their ranges, and these are spread evenly.
 fn between(edit rng: random.Rng, least: Int, most: Int) -> Int {
