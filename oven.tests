@@ -2,11 +2,22 @@
 // file in tests/.
 
 import ./src/input { Rectangle }
-import ./src/samples { at, dome, eight_wedges, small_deck }
+import ./src/samples { at, deck, dome, eight_wedges, fire_at, margherita, small_deck }
 import ./tests/helpers { bake, look, opened, stone_at }
 
 test "an oven that can't be built is refused" {
   expect Oven.new(Layout { ..small_deck(), door_width: 700 }) fails :door_too_wide
+}
+
+test "a door that's too wide is reported before a fire that's off the floor, and fires in order" {
+  var layout = Layout { ..deck(), door_width: 901, fires: [fire_at(901, 0), fire_at(0, 641)] }
+  expect Oven.new(layout) fails :door_too_wide
+  layout.door_width = 900
+  expect Oven.new(layout) fails :fire_off_floor(0)
+  layout.fires[0] = fire_at(900, 0)
+  expect Oven.new(layout) fails :fire_off_floor(1)
+  layout.fires[1] = fire_at(0, 640)
+  expect Oven.new(layout) succeeds
 }
 
 test "an idle oven stays at its thermostat" {
@@ -48,6 +59,33 @@ test "nothing can be handled through a closed door" {
   expect oven.turn(id, 90) fails :door_closed
   expect oven.move(id, at(450, 450)) fails :door_closed
   expect oven.take_out(id) fails :door_closed
+}
+
+fn with_two_fires_and_two_pizzas() -> Oven {
+  layout = Layout { ..deck(), fires: [fire_at(450, 590), fire_at(600, 590)] }
+  opened(layout, [at(450, 300), at(150, 150)])
+}
+
+test "of all that's in the way, a wall is named first, then the first fire, then the first pizza" {
+  var oven = with_two_fires_and_two_pizzas()
+  expect oven.load(margherita(), at(450, 500)) fails :off_floor
+  expect oven.move(2, at(450, 500)) fails :off_floor
+  expect oven.load(margherita(), at(520, 450)) fails :hits_fire(0)
+  expect oven.move(2, at(520, 450)) fails :hits_fire(0)
+  expect oven.load(margherita(), at(680, 450)) fails :hits_fire(1)
+  expect oven.move(2, at(680, 450)) fails :hits_fire(1)
+  expect oven.load(margherita(), at(300, 200)) fails :hits_pizza(1)
+}
+
+test "a shut door is reported before an unknown id, and that before a bad place" {
+  var oven = with_two_fires_and_two_pizzas()
+  expect oven.move(9, at(-1, -1)) fails :no_such_pizza
+
+  oven.close_door()
+  expect oven.move(9, at(-1, -1)) fails :door_closed
+  expect oven.turn(9, 90) fails :door_closed
+  expect oven.take_out(9) fails :door_closed
+  expect oven.load(margherita(), at(-1, -1)) fails :door_closed
 }
 
 test "a pizza that's taken out frees its place, but not its id" {

@@ -33,6 +33,11 @@ pub fn small_deck() -> Layout {
   Layout { ..top_heated_deck(), floor: :rectangular(Rectangle { width: 640, depth: 640 }) }
 }
 
+// A small fire, for a deck.
+pub fn fire_at(x: Int, y: Int) -> Fire {
+  Fire { place: Circle { x, y, diameter: 100 }, extra_heat: 30, reach: 500 }
+}
+
 // A round oven, with a fire at the back.
 pub fn dome() -> Layout {
   Layout {

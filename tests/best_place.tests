@@ -1,17 +1,26 @@
 // Where a whole oven sends the next pizza. src/placement.tests checks the search itself.
 
 import ../oven { Oven }
+import ../src/geometry { Point }
 import ../src/input { Layout, Recipe, Rectangle }
-import ../src/samples { at, dome, eight_wedges, is_near, margherita, small_deck, top_heated_deck }
+import ../src/samples {
+  at, deck, dome, eight_wedges, is_near, margherita, small_deck, top_heated_deck,
+}
 import ./helpers { bake, opened, stone_at }
+
+// Loads a new oven at the best place until there's no room, and returns where the pizzas lie.
+fn fill(layout: Layout, recipe: Recipe) -> List<Point> {
+  var oven = opened(layout)
+  while oven.best_place(recipe) is some(center) { _ = oven.load(recipe, center) }
+  oven.all_pizzas().map(pizza => pizza.place.center())
+}
 
 test "on an even floor, the best places fill a deck without wasting room" {
   (across, deep) = (each(1..=4), each(1..=3))
   sides = Rectangle { width: 320 * across, depth: 320 * deep }
-  var oven = opened(Layout { ..small_deck(), floor: :rectangular(sides), door_width: 320 })
-  recipe = Recipe { ..eight_wedges(), diameter: 320 }
-  while oven.best_place(recipe) is some(center) { _ = oven.load(recipe, center) }
-  expect oven.all_pizzas().size == across * deep
+  layout = Layout { ..small_deck(), floor: :rectangular(sides), door_width: 320 }
+  centers = fill(layout, Recipe { ..eight_wedges(), diameter: 320 })
+  expect centers.size == across * deep
 }
 
 type UsualDiameter = Int where 200 <= it <= 400
@@ -27,21 +36,27 @@ test "the best places fill a small deck, whatever the size of the pizzas" (
   // A center is a whole millimeter, so an odd pizza stays half of one from each wall.
   margin = slack + diameter % 2
   sides = Rectangle { width: diameter * across + margin, depth: diameter * deep + margin }
-  var oven = opened(Layout { ..small_deck(), floor: :rectangular(sides) })
-  recipe = Recipe { ..eight_wedges(), diameter }
-  while oven.best_place(recipe) is some(center) { _ = oven.load(recipe, center) }
-  expect oven.all_pizzas().size == across * deep
+  layout = Layout { ..small_deck(), floor: :rectangular(sides) }
+  centers = fill(layout, Recipe { ..eight_wedges(), diameter })
+  expect centers.size == across * deep
 }
 
 test "equally good places go against the walls, even where those don't line up with the tiles" {
-  var oven =
-    opened(Layout { ..small_deck(), floor: :rectangular(Rectangle { width: 810, depth: 410 }) })
-  recipe = Recipe { ..eight_wedges(), diameter: 200 }
-  while oven.best_place(recipe) is some(center) { _ = oven.load(recipe, center) }
+  layout = Layout { ..small_deck(), floor: :rectangular(Rectangle { width: 810, depth: 410 }) }
+  centers = fill(layout, Recipe { ..eight_wedges(), diameter: 200 })
 
   corners = [at(100, 310), at(710, 310), at(100, 100), at(710, 100)]
   between = [at(300, 310), at(510, 310), at(300, 100), at(510, 100)]
-  expect oven.all_pizzas().map(pizza => pizza.place.center()) == corners[..] + between
+  expect centers == corners[..] + between
+}
+
+test "a pizza with an odd diameter needs a spare millimeter" {
+  recipe = Recipe { ..margherita(), diameter: 305 }
+  tight = Layout { ..deck(), floor: :rectangular(Rectangle { width: 610, depth: 610 }) }
+  expect fill(tight, recipe) == [at(153, 457), at(457, 153)]
+
+  roomy = Layout { ..deck(), floor: :rectangular(Rectangle { width: 611, depth: 611 }) }
+  expect fill(roomy, recipe) == [at(153, 458), at(458, 458), at(153, 153), at(458, 153)]
 }
 
 test "a gap is found even if only one point in it will do" {

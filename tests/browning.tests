@@ -69,3 +69,12 @@ test "an even pizza on even stone browns as unevenly as README.md says" {
   sorted = bases(pizza).sorted()
   expect rounds_to(sorted[0], palest) and rounds_to(sorted[wedges - 1], darkest)
 }
+
+test "browning stops at 100, so a recipe that allows 100 never burns" {
+  (most_top, doneness) = each((100.0, Doneness.ready), (99.9, Doneness.burnt))
+  var oven = Oven.new(deck()), recipe = margherita()
+  (recipe.base.most, recipe.top.most) = (100.0, most_top)
+  pizza = serve(edit oven, recipe, at(450, 320), 900)
+  expect bases(pizza) == List.filled(4, 100.0) and tops(pizza) == List.filled(4, 100.0)
+  expect pizza.doneness == doneness
+}

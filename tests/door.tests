@@ -73,3 +73,28 @@ test "the draft keeps heat from the wedges that are nearest the door" {
   pizza = look(hot_oven(400, :open, milliseconds: 100), 1)
   expect each_rounds_to(tops(pizza), [0.15, 0.20, 0.08, 0.03])
 }
+
+// Returns a deck with no spare watts, after a minute in which each step had the door one way for
+// 99 ms, and another for its last.
+fn after_a_minute(mostly: Door, at_the_end: Door) -> Oven {
+  var oven = Oven.new(Layout { ..deck(), spare_watts: 0 })
+  for _ in 0..600 {
+    wait(edit oven, 99, mostly)
+    wait(edit oven, 1, at_the_end)
+  }
+
+  oven
+}
+
+test "each step goes by the door as it is at its end" {
+  shut = after_a_minute(mostly: :open, at_the_end: :shut)
+  expect shut.air_temperature() == 300.0 and stone_at(shut, 450, 10) == 300.0
+
+  open = after_a_minute(mostly: :shut, at_the_end: :open)
+  expect rounds_to(open.air_temperature(), 274.60) and rounds_to(stone_at(open, 450, 10), 281.91)
+
+  var left_open = opened(Layout { ..deck(), spare_watts: 0 })
+  left_open.advance(60_000)
+  expect open.air_temperature() == left_open.air_temperature()
+  expect open.floor_map() == left_open.floor_map()
+}

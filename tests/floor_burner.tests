@@ -3,7 +3,7 @@
 import ../oven { Oven }
 import ../src/energy { cores }
 import ../src/input { Circle, Fire, Layout, Recipe, Rectangle }
-import ../src/samples { at, deck, is_near, margherita }
+import ../src/samples { at, deck, fire_at, is_near, margherita }
 import ./helpers { all_round_to, bases, rounds_to, serve, stone_at, tops }
 
 test "the floor burner browns the base more, and its cold spot recovers sooner" {
@@ -76,6 +76,15 @@ test "stone that a fire keeps above the floor dial gets nothing, and no other ge
   below = oven.floor_map().temperatures.count(temperature => temperature < 350.0)
   oven.advance(100)
   expect below < 1200 and is_near(oven.floor_joules(), 300.0 * F64(below) / 1440.0, 1e-9)
+}
+
+test "the floor burner warms the air, so a fire can take stone above both dials" {
+  fire = Fire { ..fire_at(450, 590), extra_heat: 100, reach: 300 }
+  layout = Layout { ..deck(floor_dial: 400), fires: [fire], thermostat: 150, floor_watts: 6000 }
+  var oven = Oven.new(layout)
+  expect rounds_to(stone_at(oven, 450, 520), 279.58)
+  oven.advance(3_600_000)
+  expect rounds_to(stone_at(oven, 450, 520), 514.70) and rounds_to(oven.air_temperature(), 274.18)
 }
 
 test "the meter never rounds up past what the watts allow" {
