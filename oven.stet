@@ -1,4 +1,8 @@
-// Simulates a pizza oven with a stone floor, for a game that trains cooks.
+// Simulates a pizza oven with a stone floor, for a game that trains cooks. The game can call each
+// `export fn` here. The terms in their claims are defined in proofs/terms.stet, and the rules that
+// span several calls are in proofs/laws.stet.
+
+part proofs/terms, proofs/laws
 
 import ./src/baking { Contents, after_steps }
 import ./src/chamber { Chamber, step_milliseconds }
@@ -15,8 +19,6 @@ export const tile_size = stone.tile_size
 
 // The most time that one call of `advance` takes, which is an hour.
 export const max_milliseconds = 3_600_000
-
-pub type Milliseconds = Int where 0 <= it <= max_milliseconds
 
 // Why an action was refused. A refused action changes nothing. A fire is named by its position in
 // the layout's list.
@@ -79,97 +81,6 @@ pub type Oven {
       and out.place.diameter == out.recipe.diameter
       and out.is_heated_where_it_lies(@stone.columns)
   }
-
-// Browning never reverses, in the oven or out of it. The layout stays the same, and the next id
-// never goes back.
-//
-// Each export that edits an oven claims this, and test/header.sh fails if one doesn't. A `claim
-// every method` would be shorter, but oven.h lists one as not proved even when it is.
-spec fn Oven.carries_on_from(self, earlier: Oven) -> Bool {
-  identical(@layout, earlier.layout)
-    and @next_id >= earlier.next_id
-    and every after in @pizzas { earlier.has_no_darker_past_of(after) }
-    and if @last_out is some(after) { earlier.has_no_darker_past_of(after) }
-}
-
-// If it has that pizza, whether in or out, no face of it is darker than in `after`.
-spec fn Oven.has_no_darker_past_of(self, after: Pizza) -> Bool {
-  every before in @pizzas {
-    if after.id == before.id { after.is_no_paler_than(before) }
-  } and if @last_out is some(before) and after.id == before.id { after.is_no_paler_than(before) }
-}
-
-// The disc is on the floor, and in no fire.
-spec fn is_clear(place: Disc, layout: layout.Layout) -> Bool {
-  is_within(place, layout.floor) and every fire in layout.fires { are_apart(fire.place, place) }
-}
-
-// A pizza could go there, if the one that's `moving` were lifted.
-spec fn Oven.has_room(self, center: Point, diameter: Length, moving: PizzaId?) -> Bool {
-  place = Disc.at(center, diameter) else return false
-  is_clear(place, @layout)
-    and every pizza in @pizzas { pizza.id == moving or are_apart(pizza.place, place) }
-}
-
-// What the refusal says is true of putting a new pizza at that place, or the one that's `moving`.
-spec fn Oven.is_fair(
-  self,
-  refusal: Refusal,
-  center: Point,
-  diameter: Length,
-  moving: PizzaId?,
-) -> Bool {
-  place = Disc.at(center, diameter)
-  match refusal {
-    :door_closed => not @chamber.is_door_open
-    :no_such_pizza | :bad_recipe(_) | :bad_milliseconds | :bad_top_dial | :bad_floor_dial => false
-    :off_floor => not (place is some(disc) and is_within(disc, @layout.floor))
-    :hits_fire(index) => place is some(disc)
-      and @layout.fires.get(index) is some(fire)
-      and not are_apart(fire.place, disc)
-    :hits_pizza(id) => place is some(disc)
-      and id != moving
-      and any pizza in @pizzas { pizza.id == id and not are_apart(pizza.place, disc) }
-  }
-}
-
-// The stone, the air, the door, the dials, the meter and the time are all as they were.
-spec fn Oven.differs_only_in_pizzas(self, earlier: Oven) -> Bool {
-  identical(self, Oven { ..earlier, pizzas: @pizzas, next_id: @next_id })
-}
-
-// Nothing but the door has changed.
-spec fn Oven.differs_only_in_door(self, earlier: Oven) -> Bool {
-  identical(self, Oven { ..earlier, chamber: @chamber })
-    and @chamber.differs_only_in_door(earlier.chamber)
-}
-
-// The pizza with this id has its whole history, and the other pizzas and the stone are untouched.
-spec fn Oven.has_only_handled(self, id: PizzaId, earlier: Oven) -> Bool {
-  identical(self, Oven { ..earlier, pizzas: @pizzas })
-    and @pizzas.size == earlier.pizzas.size
-    and every i, before in earlier.pizzas {
-      if before.id == id {
-        @pizzas[i].has_history_of(before)
-      } else {
-        identical(@pizzas[i], before)
-      }
-    }
-}
-
-spec fn Oven.contents(self) -> Contents? {
-  Contents { pizzas: @pizzas, stone: @stone, chamber: @chamber, floor_burner: @floor_burner }
-}
-
-// An oven with no floor burner starts like this, and stays so until a step of baking finds its top
-// dial turned. `new` and `advance` claim that, and the other exports claim to leave the cap alone.
-spec fn Oven.has_capped_air(self) -> Bool { @chamber.is_capped_at(@layout.thermostat) }
-
-spec fn Oven.steps_baked(self) -> Int { @floor_burner.age.steps }
-
-spec fn Oven.steps_in(self, milliseconds: Int) -> Int {
-  (@leftover_milliseconds + milliseconds) / step_milliseconds
-}
 
 // Returns an empty oven that has soaked at its top dial, with its door closed. The stone is hotter
 // near a fire, but the floor burner only adds heat as time passes. A value that's out of range is
@@ -416,19 +327,6 @@ export fn Oven.put_back(edit self, id: PizzaId) fails Refusal {
   @last_out = none
 }
 
-// A pizza that's taken out can always go straight back. That leaves just the same oven, but for
-// forgetting any that was out before. This is only here to be proved.
-pub fn putting_back_undoes_taking_out(oven: Oven, id: PizzaId) -> ProofOnly<Bool> {
-  require oven.chamber.is_door_open and oven.pizzas.any(pizza => pizza.id == id)
-
-  claim succeeds and result
-
-  var after = copy oven
-  _ = after.take_out(id)
-  after.put_back(id)
-  proof_only(identical(after, Oven { ..oven, last_out: none }))
-}
-
 // Lets 0 to 3,600,000 milliseconds pass, and refuses any other number. It makes no difference how
 // the time is divided among calls, so make a longer wait of several.
 export fn Oven.advance(edit self, milliseconds: Int) fails Refusal {
@@ -480,53 +378,6 @@ export fn Oven.advance(edit self, milliseconds: Int) fails Refusal {
 
     baking.step(edit @pizzas, edit @stone, edit @chamber, edit @floor_burner)
   }
-}
-
-// Two calls of `advance` leave just the same oven as one call for their total, so the frame rate
-// makes no difference. This is only here to be proved.
-pub fn time_may_be_divided(
-  oven: Oven,
-  first: Milliseconds,
-  second: Milliseconds,
-) -> ProofOnly<Bool> {
-  require first + second <= max_milliseconds
-
-  claim succeeds and result
-
-  var divided = copy oven, whole = copy oven
-  divided.advance(first)
-  proof baking.steps_add_up(oven.contents(), oven.steps_in(first), divided.steps_in(second))
-
-  divided.advance(second)
-  whole.advance(first + second)
-  proof_only(identical(divided, whole))
-}
-
-// Nor does it matter where a wait is divided if it's too long for one call.
-pub fn long_wait_may_be_divided(
-  oven: Oven,
-  first: Milliseconds,
-  second: Milliseconds,
-  other_first: Milliseconds,
-  other_second: Milliseconds,
-) -> ProofOnly<Bool> {
-  require first + second == other_first + other_second
-
-  claim succeeds and result
-
-  var one = copy oven, other = copy oven
-  one.advance(first)
-  other.advance(other_first)
-  proof baking.steps_add_up(oven.contents(), oven.steps_in(first), one.steps_in(second))
-  proof baking.steps_add_up(
-    oven.contents(),
-    oven.steps_in(other_first),
-    other.steps_in(other_second),
-  )
-
-  one.advance(second)
-  other.advance(other_second)
-  proof_only(identical(one, other))
 }
 
 // Returns how a pizza is doing, or none if it isn't in the oven.
