@@ -22,28 +22,10 @@ spec fn Oven.steps_in(self, milliseconds: Int) -> Int {
   (@leftover_milliseconds + milliseconds) / step_milliseconds
 }
 
-// Two calls of `advance` leave just the same oven as one call for their total, so the frame rate
-// makes no difference.
+// A wait leaves just the same oven wherever it's divided, even if it's too long for one call, so
+// the frame rate makes no difference. If `other_second` is 0, the other oven makes only one call,
+// so dividing a wait is also the same as not dividing it.
 pub fn time_may_be_divided(
-  oven: Oven,
-  first: Milliseconds,
-  second: Milliseconds,
-) -> ProofOnly<Bool> {
-  require first + second <= max_milliseconds
-
-  claim succeeds and result
-
-  var divided = copy oven, whole = copy oven
-  divided.advance(first)
-  proof baking.steps_add_up(oven.contents(), oven.steps_in(first), divided.steps_in(second))
-
-  divided.advance(second)
-  whole.advance(first + second)
-  proof_only(identical(divided, whole))
-}
-
-// Nor does it matter where a wait is divided if it's too long for one call.
-pub fn long_wait_may_be_divided(
   oven: Oven,
   first: Milliseconds,
   second: Milliseconds,
@@ -65,6 +47,6 @@ pub fn long_wait_may_be_divided(
   )
 
   one.advance(second)
-  other.advance(other_second)
+  if other_second > 0 { other.advance(other_second) }
   proof_only(identical(one, other))
 }
