@@ -321,7 +321,9 @@ export fn Oven.put_back(edit self, id: PizzaId) fails Refusal {
   if not @chamber.is_door_open { fail :door_closed }
   pizza = @last_out else fail :no_such_pizza
   if pizza.id != id { fail :no_such_pizza }
-  _ = @free_place(pizza.place.center(), pizza.place.diameter)
+
+  // It lay there before, and walls and fires don't move, so only a pizza can be in its way.
+  if @pizza_in_way(pizza.place) is some(other) { fail :hits_pizza(other) }
 
   @pizzas.insert(@pizzas.partition_point(other => other.id < id), pizza)
   @last_out = none
@@ -368,9 +370,9 @@ export fn Oven.advance(edit self, milliseconds: Int) fails Refusal {
 
   if not (0 <= milliseconds <= max_milliseconds) { fail :bad_milliseconds }
 
-  odd_time = @leftover_milliseconds + milliseconds % step_milliseconds
-  steps = milliseconds / step_milliseconds + odd_time / step_milliseconds
-  @leftover_milliseconds = odd_time % step_milliseconds
+  unbaked = @leftover_milliseconds + milliseconds
+  steps = unbaked / step_milliseconds
+  @leftover_milliseconds = unbaked % step_milliseconds
 
   for done in 0..steps {
     invariant identical(after_steps((old self).contents(), done), @contents())
@@ -490,10 +492,11 @@ fn Oven.free_place(self, center: Point, diameter: Length, moving: PizzaId? = non
     fail :hits_fire(index)
   }
 
-  if @pizzas.first_where(pizza => pizza.id != moving and pizza.place.overlaps(place))
-      is some(pizza) {
-    fail :hits_pizza(pizza.id)
-  }
-
+  if @pizza_in_way(place, moving) is some(other) { fail :hits_pizza(other) }
   place
+}
+
+// Of the pizzas that overlap a place, returns the one that was loaded first.
+fn Oven.pizza_in_way(self, place: Disc, moving: PizzaId? = none) -> PizzaId? {
+  @pizzas.first_where(pizza => pizza.id != moving and pizza.place.overlaps(place))?.id
 }
