@@ -78,7 +78,8 @@ functions, and don't use an oven on one thread while another changes it.
 The top dial and the air start at the layout's `thermostat`. So does the stone, except near a fire,
 where it starts hotter. The floor burner then warms the stone's body toward the floor dial, as fast as
 its watts allow. Hot stone can keep the air above the top dial, since the top burner can do no less
-than go off. With no floor burner and the top dial left alone, the air never goes above that dial.
+than go off. But an oven with no floor burner starts with its air capped at the thermostat. The first
+step of baking that finds the top dial at another setting lifts the cap for good.
 
 The spare watts limit only what the top burner adds once it has made up for the walls. Even with none,
 hot stone can raise the air. **The meter, `floor_joules`, is no measure of all the fuel that's used.**
@@ -173,8 +174,8 @@ Good pointers, true list sizes and a known kind of floor are still your duty.
   Passing time turns neither dial.
 - The frame rate makes no difference. `advance` bakes in whole steps and keeps the rest of the time
   for the next call, so the oven ends up exactly the same however a wait is divided.
-- With no floor burner and the top dial left alone, the air never goes above that dial. Once a step
-  has been baked at another setting, this no longer holds, even if the dial is turned back.
+- An oven with no floor burner starts with its air capped at the thermostat, and the air never goes
+  above the cap. The cap stays for as long as each step finds the top dial at that setting.
 - The air gives a surface, or takes from it, the same heat whatever the door and the draft are. If it
   heats the same surfaces in a step, and is above the room's temperature, it never ends that step hotter
   with the door open than shut, or with a wider door than a narrower one. That the door makes no
@@ -203,16 +204,14 @@ The one from `stet build` lists them all as not proved, since that command doesn
   meter or so with wide doors and pizzas of 300 to 500 mm, and for a second on the largest. That has
   the same physics, and the constants in both are plausible, and not measured.
 - How much heat the floor burner gives, and that its meter is the heat that the stone really got.
-- That an oven with no floor burner, whose top dial is left alone, bakes as it did before there were
-  dials, and that a game that never puts a pizza back gets the answers that it got before it could.
-  Both hold only if the door is shut whenever time passes. The tests keep some of those answers.
+- That a step at another setting of the top dial lifts the cap on the air, even if the dial is then
+  turned back.
 - That in a whole oven, an open door or a wider one costs the air just its own loss, and never warms
   air that's above the room's temperature.
 - That values that are in range never cause a panic while building, loading, baking or finding a
   place.
 - That the stone that's looked up for a wedge is really under it, and is what heats it.
-- That a closed oven with no spare watts and no floor burner, whose top dial is left alone, neither
-  makes nor loses heat.
+- That a closed oven with no spare watts, whose air is capped, neither makes nor loses heat.
 - That a place's score says how close all the stone under the pizza is to the recipe's ideal.
   It's worked out on 20 mm tiles, so the best place can reach a little way onto a cold spot.
 - That a tie between places that are equally far from the middle goes to the back, and then the left.

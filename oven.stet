@@ -353,7 +353,7 @@ export fn Oven.advance(edit self, milliseconds: Int) fails Refusal {
   // The pizza that's out neither bakes nor cools, and isn't forgotten.
   claim identical(@last_out, old @last_out)
 
-  // The air stays capped for as long as the top dial is left alone.
+  // The air stays capped for as long as the top dial is at the layout's thermostat.
   spec stays_capped =
     (old self).has_capped_air() and (old self).top_dial() == old @layout.thermostat
 
@@ -451,11 +451,12 @@ export fn Oven.floor_joules(self) -> F64 {
   @floor_burner.joules()
 }
 
-// Returns the temperature of the air and the dome, in degrees Celsius.
+// Returns the temperature of the air and the dome, in degrees Celsius. With no floor burner, it's
+// capped at the layout's thermostat until a step of baking finds the top dial at another setting.
 export fn Oven.air_temperature(self) -> F64 {
   claim identical(result, @chamber.temperature)
 
-  // With no floor burner and the top dial left alone, it's never above that dial.
+  // It's never above its cap.
   claim if @has_capped_air() { not (result > F64(@layout.thermostat)) }
 
   @chamber.temperature

@@ -85,7 +85,8 @@ spec fn Oven.contents(self) -> Contents? {
 }
 
 // An oven with no floor burner starts like this, and stays so until a step of baking finds its top
-// dial turned. `new` and `advance` claim that, and the other exports claim to leave the cap alone.
+// dial at another setting. `new` and `advance` claim that, and the other exports claim not to
+// change the cap.
 spec fn Oven.has_capped_air(self) -> Bool { @chamber.is_capped_at(@layout.thermostat) }
 
 spec fn Oven.steps_baked(self) -> Int { @floor_burner.age.steps }

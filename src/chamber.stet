@@ -21,10 +21,10 @@ pub type Chamber {
   pub readonly temperature: F64,
   pub is_door_open: Bool = false,
   pub top_dial: TopDial,
-  // An oven with no floor burner has to bake just as it did before there were dials, until a step
-  // finds its top dial turned. Until then this is the dial's setting, and the air can't go above
-  // it.
-  fixed_setting: TopDial?,
+  // An oven with no floor burner starts with its air capped at the layout's thermostat. Heat that
+  // would push the air above the cap is lost. The first step that finds the top dial at another
+  // setting lifts the cap for good.
+  cap: TopDial?,
   room: F64,
   spare_watts: F64,
   capacity: F64,
@@ -34,11 +34,11 @@ pub type Chamber {
   // finishes, so it doesn't matter who is served first.
   given: F64 = 0.0,
 }
-  claim if @fixed_setting is some(setting) { not (@temperature > F64(setting)) }
+  claim if @cap is some(cap) { not (@temperature > F64(cap)) }
   claim 100.0 <= @capacity <= 1e6 and 0.0 <= @door_loss <= 200.0
 
-pub spec fn Chamber.is_capped_at(self, setting: Int) -> Bool {
-  @fixed_setting is some(fixed) and fixed == setting
+pub spec fn Chamber.is_capped_at(self, degrees: Int) -> Bool {
+  @cap is some(cap) and cap == degrees
 }
 
 pub spec fn Chamber.differs_only_in_door(self, earlier: Chamber) -> Bool {
@@ -54,7 +54,7 @@ pub fn Chamber.new(layout: Layout) -> Chamber {
   Chamber {
     temperature: F64(layout.thermostat),
     top_dial: layout.thermostat,
-    fixed_setting: if layout.floor_watts == 0 { layout.thermostat } else { none },
+    cap: if layout.floor_watts == 0 { layout.thermostat } else { none },
     room: F64(layout.room_temperature),
     spare_watts: F64(layout.spare_watts),
     capacity: capacity_per_floor_area * F64(bounds.width * bounds.depth) / 1e6,
@@ -81,16 +81,16 @@ pub fn Chamber.heat(edit self, exposure: Exposure, surface: F64, area: F64) -> F
 }
 
 pub fn Chamber.finish_step(edit self) {
-  if @fixed_setting != @top_dial { @fixed_setting = none }
-
   // The spare watts are what's left once the burner has made up for the walls.
   burner_full = @temperature_after(@spare_watts)
   burner_off = @temperature_after(-@wall_loss * (@temperature - @room))
 
   // The burner brings the air as near to the dial as it can.
-  dial = F64(@top_dial)
-  nearest = if @fixed_setting is none { max(dial, burner_off) } else { dial }
-  @temperature = min(burner_full, nearest)
+  uncapped = min(burner_full, max(F64(@top_dial), burner_off))
+
+  // The cap holds until a step finds the top dial at another setting.
+  if @cap != @top_dial { @cap = none }
+  @temperature = if @cap is some(cap) { min(uncapped, F64(cap)) } else { uncapped }
   @given = 0.0
 }
 

@@ -28,7 +28,7 @@ pub type PlainOven {
   pub top_dial: Int,
   pub floor_dial: Int,
   floor_joules: F64 = 0.0,
-  was_top_dial_turned: Bool = false,
+  is_air_capped: Bool,
   // Every pizza that was ever loaded. One that's out is left as it is, until it's reported again.
   pizzas: Map<Int, List<Slice>> = Map(),
   milliseconds: Int = 0,
@@ -65,6 +65,7 @@ pub fn PlainOven.new(layout: Layout) -> PlainOven {
     air,
     top_dial: layout.thermostat,
     floor_dial: layout.floor_dial,
+    is_air_capped: layout.floor_watts == 0,
   }
 }
 
@@ -213,9 +214,10 @@ fn PlainOven.step(edit self, is_open: Bool, reports: [PizzaReport], points: [Lis
   top_burner = min(max(wanted, 0.0), walls + F64(@layout.spare_watts))
   @air += (top_burner - walls - drawn) / watts_per_degree
 
-  // These ovens keep the answers that they gave before there were dials.
-  if @top_dial != @layout.thermostat { @was_top_dial_turned = true }
-  if @layout.floor_watts == 0 and not @was_top_dial_turned { @air = min(@air, F64(@top_dial)) }
+  // Capped air loses any heat that would take it above the thermostat. A step at another setting of
+  // the top dial lifts the cap for good.
+  if @top_dial != @layout.thermostat { @is_air_capped = false }
+  if @is_air_capped { @air = min(@air, F64(@layout.thermostat)) }
 }
 
 fn Food.warm(edit self, watts: F64) {
