@@ -2,7 +2,8 @@
 // open door drains it, and the top burner makes up what it can.
 //
 // Here and in the other modules about heat, floats are in degrees Celsius, joules, seconds, meters
-// and kilograms.
+// and kilograms. A method that's named `heat` gives heat to something else, and one that's named
+// `absorb` takes it in.
 
 import ./layout { Exposure, Layout, TopDial }
 
@@ -64,16 +65,16 @@ pub fn Chamber.new(layout: Layout) -> Chamber {
 }
 
 // Returns the temperature of all that a surface sees above it, with the fires and the draft.
-pub fn Chamber.temperature_above(self, exposure: Exposure) -> F64 {
-  heat = @temperature_with_glow(exposure)
-  heat + (@room - heat) * @draft(exposure)
+pub fn Chamber.temperature_with_draft(self, exposure: Exposure) -> F64 {
+  sheltered = @temperature_without_draft(exposure)
+  sheltered + (@room - sheltered) * @draft(exposure)
 }
 
 // Heats `area` of a surface for one step, and returns the joules that each square meter gained. The
 // air gives what it would with the door shut, and what the draft keeps from the surface goes out of
 // the door.
 pub fn Chamber.heat(edit self, exposure: Exposure, surface: F64, area: F64) -> F64 {
-  offered = transfer(from: @temperature_with_glow(exposure), to: surface)
+  offered = transfer(from: @temperature_without_draft(exposure), to: surface)
   @given += offered * area
 
   draft = @draft(exposure)
@@ -100,7 +101,8 @@ fn Chamber.temperature_after(self, watts: F64) -> F64 {
   @temperature + ((watts - lost) * step_seconds - @given) / @capacity
 }
 
-fn Chamber.temperature_with_glow(self, exposure: Exposure) -> F64 {
+// Returns what `temperature_with_draft` would with the door shut. The fires still count.
+fn Chamber.temperature_without_draft(self, exposure: Exposure) -> F64 {
   @temperature + exposure.glow * max(@temperature - @room, 0.0)
 }
 

@@ -26,11 +26,11 @@ test "an open door cools the chamber until the burner keeps up, and closing it r
 test "a fire's glow always counts, and the draft only while the door is open" {
   var chamber = Chamber.new(small_deck().checked())
   exposure = Exposure { glow: 0.5, draft: 0.25 }
-  expect chamber.temperature_above(exposure) == 440.0
+  expect chamber.temperature_with_draft(exposure) == 440.0
   expect chamber.heat(exposure, 440.0, 1.0) == 0.0
 
   chamber.is_door_open = true
-  expect chamber.temperature_above(exposure) == 335.0
+  expect chamber.temperature_with_draft(exposure) == 335.0
   expect chamber.heat(exposure, 440.0, 1.0) < 0.0
   expect chamber.given == 0.0  // What the draft takes leaves by the door.
 }

@@ -18,9 +18,9 @@ pub fn joules_by_part(
   var parts: List<F64> = [0.012 * F64(bounds.width * bounds.depth) * (chamber.temperature - 100.0)]
 
   // Each millimeter of a tile's thickness holds 0.72 J/K, and the top 5 are its surface.
-  core_thickness = F64(layout.stone_thickness - 5)
+  body_thickness = F64(layout.stone_thickness - 5)
   for tile in stone.tiles {
-    parts.push(0.72 * (5.0 * (tile.surface - 100.0) + core_thickness * (tile.core - 100.0)))
+    parts.push(0.72 * (5.0 * (tile.surface - 100.0) + body_thickness * (tile.body - 100.0)))
   }
 
   for pizza in pizzas {
@@ -36,5 +36,5 @@ pub fn joules_by_part(
   parts
 }
 
-// The temperature of each tile's core, which a game can't read.
-pub fn cores(stone: Stone) -> List<F64> { stone.tiles.map(tile => tile.core) }
+// The temperature of each tile's body, which a game can't read.
+pub fn body_temperatures(stone: Stone) -> List<F64> { stone.tiles.map(tile => tile.body) }

@@ -37,7 +37,8 @@ pub fn FloorBurner.heat(edit self, edit stone: Stone) {
   claim if @watts == 0 { identical(stone, old stone) }
   claim @age.steps == old @age.steps + 1 and @dial == old @dial and @watts == old @watts
 
-  taken = if @watts == 0 { 0.0 } else { stone.heat_cores(F64(@watts) * step_seconds, F64(@dial)) }
+  offered = F64(@watts) * step_seconds
+  taken = if @watts == 0 { 0.0 } else { stone.absorb_into_body(offered, F64(@dial)) }
   proof rounding_stays_within(@full_steps, taken, @age.steps)
 
   (@full_steps, @age) = (@full_steps + taken, proof_only(Age { steps: @age.steps + 1 }))

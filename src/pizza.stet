@@ -130,7 +130,7 @@ pub fn Pizza.bake(edit self, edit stone: Stone, edit chamber: Chamber) {
     }
 
     above = Heat {
-      temperature: chamber.temperature_above(patch.exposure),
+      temperature: chamber.temperature_with_draft(patch.exposure),
       joules: chamber.heat(patch.exposure, wedge.topping.temperature, patch.area),
     }
 

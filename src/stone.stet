@@ -1,6 +1,6 @@
 // The stone floor, as a grid of square tiles. Each has a thin surface, which a pizza chills
-// quickly, over a core that refills the surface and is itself slow to recover. That core is the
-// stone's memory.
+// quickly, over its part of the stone's body. The body refills the surface and is itself slow to
+// recover, so it's the stone's memory. It's also what the floor burner heats.
 //
 // The grid is always a rectangle, so the stone of a round floor continues under the walls.
 
@@ -18,9 +18,9 @@ const capacity_per_volume = 1.8e6  // J/K per m³
 const surface_thickness = 0.005
 const surface_capacity = capacity_per_volume * surface_thickness  // J/K per m²
 const surface_to_crust = 42.0                                     // W/K per m²
-const surface_to_core = 150.0                                     // W/K per m²
+const surface_to_body = 150.0                                     // W/K per m²
 
-// The share of the difference between two neighboring cores that crosses over in one step.
+// The share of the difference between two neighboring tiles' bodies that crosses over in one step.
 const spread_per_step = conductivity / capacity_per_volume * step_seconds / tile_area
 
 // What covers a tile is found at this many points along each of its sides.
@@ -29,7 +29,7 @@ const sample_share = 1.0 / F64(samples_per_side * samples_per_side)
 
 internal type Tile {
   surface: F64,
-  core: F64,
+  body: F64,
   exposure: Exposure,
   // The share that pizzas have covered in this step, and the joules that they've drawn, per m² of
   // tile. The tile only changes when the step finishes, so it doesn't matter which pizza is first.
@@ -48,20 +48,20 @@ pub type Stone {
   pub readonly rows: Size,
   // Row by row, from the door to the back.
   tiles: List<Tile>,
-  core_capacity: F64,  // J/K per m²
+  body_capacity: F64,  // J/K per m²
 }
   claim @tiles.size == @rows * @columns
-  claim 1 <= @tiles.size <= 62_500 and 1000.0 <= @core_capacity <= 1e6
+  claim 1 <= @tiles.size <= 62_500 and 1000.0 <= @body_capacity <= 1e6
   claim every method { @rows == old @rows and @columns == old @columns }
 
 pub spec fn Stone.covers(self, floor: Floor) -> Bool {
   @columns * tile_size >= floor.bounds().width and @rows * tile_size >= floor.bounds().depth
 }
 
-// It's as it was, or else only its core has changed, upward and not past the limit.
+// It's as it was, or else only its body has changed, upward and not past the limit.
 spec fn Tile.is_only_warmed_up_to(self, limit: F64, earlier: Tile) -> Bool {
   identical(self, earlier)
-    or (identical(self, Tile { ..earlier, core: @core }) and earlier.core <= @core <= limit)
+    or (identical(self, Tile { ..earlier, body: @body }) and earlier.body <= @body <= limit)
 }
 
 pub spec fn Stone.is_only_warmed_up_to(self, limit: F64, earlier: Stone) -> Bool {
@@ -81,13 +81,13 @@ pub fn Stone.new(layout: Layout, chamber: Chamber) -> Stone {
   for row in 0..rows {
     for column in 0..columns {
       exposure = layout.exposure(Point { x: middle(column), y: middle(row) })
-      soaked = chamber.temperature_above(exposure)
-      tiles.push(Tile { surface: soaked, core: soaked, exposure })
+      soaked = chamber.temperature_with_draft(exposure)
+      tiles.push(Tile { surface: soaked, body: soaked, exposure })
     }
   }
 
-  core_thickness = F64(layout.stone_thickness) / 1e3 - surface_thickness
-  Stone { columns, rows, tiles, core_capacity: capacity_per_volume * core_thickness }
+  body_thickness = F64(layout.stone_thickness) / 1e3 - surface_thickness
+  Stone { columns, rows, tiles, body_capacity: capacity_per_volume * body_thickness }
 }
 
 // Returns the surface's temperature at a point of the floor.
@@ -188,9 +188,9 @@ pub fn Stone.finish_step(edit self, edit chamber: Chamber) {
   for edit tile in @tiles {
     bare = 1.0 - tile.covered
     from_above = bare * chamber.heat(tile.exposure, tile.surface, bare * tile_area)
-    from_core = surface_to_core * (tile.core - tile.surface) * step_seconds
-    tile.surface += (from_above + from_core - tile.drawn) / surface_capacity
-    tile.core -= from_core / @core_capacity
+    from_body = surface_to_body * (tile.body - tile.surface) * step_seconds
+    tile.surface += (from_above + from_body - tile.drawn) / surface_capacity
+    tile.body -= from_body / @body_capacity
     (tile.covered, tile.drawn) = (0.0, 0.0)
   }
 
@@ -203,20 +203,21 @@ pub fn Stone.finish_step(edit self, edit chamber: Chamber) {
   }
 }
 
-// Offers each core an equal share of `joules`. It takes no more than brings it to `limit`, and no
-// other gets what it leaves. Returns how much of the offer was taken, from 0 to 1.
-pub fn Stone.heat_cores(edit self, joules: F64, limit: F64) -> F64 {
+// Takes in heat from below. Each tile's body is offered an equal share of `joules`. It takes no
+// more than brings it to `limit`, and no other gets what it leaves. Returns how much of the offer
+// was taken, from 0 to 1.
+pub fn Stone.absorb_into_body(edit self, joules: F64, limit: F64) -> F64 {
   require 0.01 <= joules <= 1e20, 0.0 <= limit <= 600.0
 
   claim @is_only_warmed_up_to(limit, old self)
   claim 0.0 <= result <= 1.0
 
-  rise = joules / (F64(@tiles.size) * tile_area * @core_capacity)
+  rise = joules / (F64(@tiles.size) * tile_area * @body_capacity)
   var shares = 0.0
   for done, edit tile in @tiles {
     invariant 0.0 <= shares <= F64(done)
 
-    share = tile.heat_core(rise, limit)
+    share = tile.absorb_into_body(rise, limit)
     proof rounding_stays_within(shares, share, done)
     shares += share
   }
@@ -225,15 +226,15 @@ pub fn Stone.heat_cores(edit self, joules: F64, limit: F64) -> F64 {
 }
 
 // Returns how much of the rise it took, from 0 to 1.
-fn Tile.heat_core(edit self, rise: F64, limit: F64) -> F64 {
+fn Tile.absorb_into_body(edit self, rise: F64, limit: F64) -> F64 {
   require 1e-12 <= rise <= 1e24, 0.0 <= limit <= 600.0
 
   claim @is_only_warmed_up_to(limit, old self)
   claim 0.0 <= result <= 1.0
 
-  if not (@core < limit) { return 0.0 }
-  share = min((limit - @core) / rise, 1.0)
-  @core = min(@core + rise, limit)
+  if not (@body < limit) { return 0.0 }
+  share = min((limit - @body) / rise, 1.0)
+  @body = min(@body + rise, limit)
   share
 }
 
@@ -249,9 +250,9 @@ pub proof fn rounding_stays_within(total: F64, fraction: F64, count: Int) {
 }
 
 fn Stone.spread(edit self, first: Size, second: Size) {
-  moved = (@tiles[first].core - @tiles[second].core) * spread_per_step
-  @tiles[first].core -= moved
-  @tiles[second].core += moved
+  moved = (@tiles[first].body - @tiles[second].body) * spread_per_step
+  @tiles[first].body -= moved
+  @tiles[second].body += moved
 }
 
 // Returns the coordinate of the middle of a row or a column.

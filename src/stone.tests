@@ -8,22 +8,22 @@ fn soaked(layout: input.Layout) -> Stone {
   Stone.new(checked, Chamber.new(checked))
 }
 
-test "a chilled core draws heat from its four neighbors alike, and none is lost" {
+test "a chilled body draws heat from its four neighbors alike, and none is lost" {
   var chamber = Chamber.new(small_deck().checked()), stone = soaked(small_deck())
   chilled = 5 * stone.columns + 5
-  stone.tiles[chilled].core = 200.0
+  stone.tiles[chilled].body = 200.0
   stone.finish_step(edit chamber)
 
   for neighbor in [chilled - 1, chilled + 1, chilled - stone.columns, chilled + stone.columns] {
-    expect is_near(stone.tiles[neighbor].core, 300.0 - 0.01666, 1e-4)
+    expect is_near(stone.tiles[neighbor].body, 300.0 - 0.01666, 1e-4)
   }
 
   var missing = 0.0
   for tile in stone.tiles {
-    missing += (300.0 - tile.core) * stone.core_capacity + (300.0 - tile.surface) * surface_capacity
+    missing += (300.0 - tile.body) * stone.body_capacity + (300.0 - tile.surface) * surface_capacity
   }
 
-  expect is_near(missing, 100.0 * stone.core_capacity, 1e-3)
+  expect is_near(missing, 100.0 * stone.body_capacity, 1e-3)
 }
 
 test "a point reads the tile that it's in, even on a wall" {
@@ -142,7 +142,7 @@ test "the stone loses what a crust gains, and only where it's covered" {
 
 test "covered stone gets nothing from the chamber" {
   var chamber = Chamber.new(small_deck().checked()), stone = soaked(small_deck())
-  for edit tile in stone.tiles { (tile.surface, tile.core) = (200.0, 200.0) }
+  for edit tile in stone.tiles { (tile.surface, tile.body) = (200.0, 200.0) }
   _ = stone.heat(stone.footprints(Disc { x: 320, y: 320, diameter: 300 }, 0, 8)[0], 200.0)
   stone.finish_step(edit chamber)
   expect stone.temperature_at(at(410, 350)) == 200.0 and stone.temperature_at(at(230, 350)) > 200.0

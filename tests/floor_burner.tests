@@ -1,7 +1,7 @@
 // What the floor burner does, on a deck of the usual size.
 
 import ../oven { Oven }
-import ../src/energy { cores }
+import ../src/energy { body_temperatures }
 import ../src/input { Circle, Fire, Layout, Recipe, Rectangle }
 import ../src/samples { at, deck, fire_at, is_near, margherita }
 import ./helpers { all_round_to, bases, rounds_to, serve, stone_at, tops }
@@ -13,7 +13,7 @@ test "the floor burner browns the base more, and its cold spot recovers sooner" 
   expect all_round_to(bases(pizza), 52.85) and all_round_to(tops(pizza), 57.90)
   expect rounds_to(stone_at(oven, 450, 320), 251.12)
 
-  // This is specified to 0.1%. It varies by 4 J with whether the cores even out before the burner.
+  // This is specified to 0.1%. It varies by 4 J with whether the body evens out before the burner.
   expect is_near(oven.floor_joules() / 144_464.0, 1.0, 0.001)
   oven.advance(300_000)
   expect rounds_to(stone_at(oven, 450, 320), 299.90)
@@ -64,10 +64,11 @@ test "the watts are shared over the whole floor map, even behind a wall" {
     floor: each(:round(401), :rectangular(Rectangle { width: 401, depth: 419 })),
   })
 
-  // Each of the 21 by 21 cores holds 18 J/K.
+  // The body of each of the 21 by 21 tiles holds 18 J/K.
   oven.advance(100)
   expect oven.floor_joules() == 300.0
-  expect cores(oven.stone).all(core => is_near(core, 300.0 + 300.0 / 441.0 / 18.0, 1e-9))
+  expect body_temperatures(oven.stone)
+    .all(body => is_near(body, 300.0 + 300.0 / 441.0 / 18.0, 1e-9))
 }
 
 test "stone that a fire keeps above the floor dial gets nothing, and no other gets its share" {

@@ -12,7 +12,7 @@ const rounding = 1e-6
 const seconds = 0.1
 const tile_area = 0.02 * 0.02
 
-data Cell { surface: F64, core: F64, glow: F64, draft: F64 }
+data Cell { surface: F64, body: F64, glow: F64, draft: F64 }
 
 // A crust or a topping. Its kilograms are for a square meter.
 data Food { temperature: F64, water: F64, solids: F64, browning: F64 = 0.0 }
@@ -53,7 +53,7 @@ pub fn PlainOven.new(layout: Layout) -> PlainOven {
     nearest_in_doorway = x.clamp((F64(width) - door) / 2.0, (F64(width) + door) / 2.0)
     soaked = air + glow * (air - room)
     draft = falloff((x - nearest_in_doorway).hypot(y) / door) / 2.0
-    Cell { surface: soaked, core: soaked, glow, draft }
+    Cell { surface: soaked, body: soaked, glow, draft }
   })
 
   PlainOven {
@@ -172,34 +172,35 @@ fn PlainOven.step(edit self, is_open: Bool, reports: [PizzaReport], points: [Lis
     }
   }
 
-  core_capacity = 1800.0 * F64(@layout.stone_thickness - 5)
+  body_capacity = 1800.0 * F64(@layout.stone_thickness - 5)
   for index, cell in before {
     draft = if is_open { cell.draft } else { 0.0 }
     sky = air + cell.glow * max(air - room, 0.0)
     from_sky = bare[index] * (1.0 - draft) * flow(sky, cell.surface)
     from_room = bare[index] * draft * flow(room, cell.surface)
-    from_core = 150.0 * (cell.core - cell.surface)
+    from_body = 150.0 * (cell.body - cell.surface)
     drawn += bare[index] * flow(sky, cell.surface) * tile_area
-    @cells[index].surface += (from_sky + from_room + from_core) * seconds / 9000.0
-    @cells[index].core -= from_core * seconds / core_capacity
+    @cells[index].surface += (from_sky + from_room + from_body) * seconds / 9000.0
+    @cells[index].body -= from_body * seconds / body_capacity
   }
 
-  // The cores even out one pair at a time, in the oven's order. Doing them all at once differs by
-  // 0.01 degrees after two minutes beside a fire, which would need a much looser comparison.
+  // The body evens out one pair of cells at a time, in the oven's order. Doing them all at once
+  // differs by 0.01 degrees after two minutes beside a fire, which would need a much looser
+  // comparison.
   for index in 0..@cells.size {
     for neighbor in [if index % @columns > 0 { index - 1 } else { -1 }, index - @columns] {
       if neighbor < 0 { continue }
-      moved = (@cells[neighbor].core - @cells[index].core) * 1.2 / 1.8e6 * seconds / tile_area
-      @cells[neighbor].core -= moved
-      @cells[index].core += moved
+      moved = (@cells[neighbor].body - @cells[index].body) * 1.2 / 1.8e6 * seconds / tile_area
+      @cells[neighbor].body -= moved
+      @cells[index].body += moved
     }
   }
 
   share = F64(@layout.floor_watts) / F64(@cells.size)
   for edit cell in @cells {
-    watts_to_dial = (F64(@floor_dial) - cell.core) * core_capacity * tile_area / seconds
+    watts_to_dial = (F64(@floor_dial) - cell.body) * body_capacity * tile_area / seconds
     watts = watts_to_dial.clamp(0.0, share)
-    cell.core += watts * seconds / (core_capacity * tile_area)
+    cell.body += watts * seconds / (body_capacity * tile_area)
     @floor_joules += watts * seconds
   }
 

@@ -2,7 +2,7 @@
 // must hold of the heat.
 
 import ../oven { Oven }
-import ../src/energy { cores, joules_by_part }
+import ../src/energy { body_temperatures, joules_by_part }
 import ../src/input { Circle, Fire, Layout, Limits, Rectangle }
 import ../src/layout { FloorDial, Percent, RoomTemperature, StoneThickness, TopDial, Watts }
 import ../src/pizza { PizzaReport }
@@ -257,9 +257,9 @@ test "the meter shows what the floor burner adds, which is within its watts and 
     expect is_near(metered, added, 1e-6 + oven.floor_joules() * 1e-12)
     expect oven.floor_joules() <= F64(build.floor_watts) * F64(milliseconds / 100) / 10.0
 
-    unheated_cores = cores(unheated.stone)
-    for index, core in cores(oven.stone) {
-      expect unheated_cores[index] <= core <= max(unheated_cores[index], F64(oven.floor_dial()))
+    unheated_bodies = body_temperatures(unheated.stone)
+    for index, body in body_temperatures(oven.stone) {
+      expect unheated_bodies[index] <= body <= max(unheated_bodies[index], F64(oven.floor_dial()))
     }
 
     expect oven.floor_map() == unheated.floor_map() and oven.all_pizzas() == unheated.all_pizzas()
