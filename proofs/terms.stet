@@ -89,4 +89,5 @@ spec fn Oven.contents(self) -> Contents? {
 // change the cap.
 spec fn Oven.has_capped_air(self) -> Bool { @chamber.is_capped_at(@layout.thermostat) }
 
-spec fn Oven.steps_baked(self) -> Int { @floor_burner.age.steps }
+// The floor burner keeps the oven's only count of steps, since its own claims need one.
+spec fn Oven.steps_baked(self) -> Int { @floor_burner.steps_baked.count }

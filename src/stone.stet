@@ -8,6 +8,7 @@ import math { tau }
 import ./chamber { Chamber, step_seconds }
 import ./geometry { Disc, Floor, Point, Square, center_is_in_bounds, is_within }
 import ./layout { Exposure, Layout }
+import ./rounding { rounding_stays_within }
 
 // In millimeters.
 pub const tile_size = 20
@@ -236,17 +237,6 @@ fn Tile.absorb_into_body(edit self, rise: F64, limit: F64) -> F64 {
   share = min((limit - @body) / rise, 1.0)
   @body = min(@body + rise, limit)
   share
-}
-
-// However it's rounded, a total of fractions is no more than their number.
-pub proof fn rounding_stays_within(total: F64, fraction: F64, count: Int) {
-  claim if 0 <= count < 1 << 50 and 0.0 <= total <= F64(count) and 0.0 <= fraction <= 1.0 {
-    0.0 <= total + fraction <= F64(count + 1)
-  }
-
-  if 0 <= count < 1 << 50 and 0.0 <= total <= F64(count) and 0.0 <= fraction <= 1.0 {
-    prove F64(count) + 1.0 == F64(count + 1)
-  }
 }
 
 fn Stone.spread(edit self, first: Size, second: Size) {
