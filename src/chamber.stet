@@ -18,6 +18,13 @@ const wall_loss_per_floor_area = 15.0     // W/K per m²
 const convection = 15.0                   // W/K per m²
 const radiation = 0.85 * 5.67e-8          // An emissivity, times the Stefan-Boltzmann constant.
 
+// These bounds are only for the proofs about the door, which need floats that are finite and a
+// capacity that isn't 0. Each is a round number outside what a layout can give, so a wider range
+// for `Length`, or other constants above, may have to move them. `stet prove` fails if so.
+const min_capacity = 100.0   // The smallest floor, of 0.01 m², has 120 J/K.
+const max_capacity = 1e6     // The largest, of 25 m², has 300,000.
+const max_door_loss = 200.0  // The widest door, of 5 m, loses 150 W/K.
+
 pub type Chamber {
   pub readonly temperature: F64,
   pub is_door_open: Bool = false,
@@ -36,7 +43,7 @@ pub type Chamber {
   given: F64 = 0.0,
 }
   claim if @cap is some(cap) { not (@temperature > F64(cap)) }
-  claim 100.0 <= @capacity <= 1e6 and 0.0 <= @door_loss <= 200.0
+  claim min_capacity <= @capacity <= max_capacity and 0.0 <= @door_loss <= max_door_loss
 
 pub spec fn Chamber.is_capped_at(self, degrees: Int) -> Bool {
   @cap is some(cap) and cap == degrees

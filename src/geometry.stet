@@ -5,6 +5,8 @@
 export const max_length = 5000
 
 pub type Coordinate = Int where 0 <= it <= max_length
+
+// The proofs in chamber.stet and stone.stet have bounds that follow from this range.
 pub type Length = Int where 100 <= it <= max_length
 
 // A position in millimeters. x runs from the left wall to the right, and y from the door to the

@@ -3,6 +3,9 @@
 
 import ./geometry { Disc, Floor, Length, Point }
 
+// The proofs in stone.stet have bounds that follow from `FloorDial` and `StoneThickness`, so a
+// wider range here may have to move them.
+
 // These are in degrees Celsius.
 pub type TopDial = Int where 100 <= it <= 600
 pub type FloorDial = Int where 0 <= it <= 600

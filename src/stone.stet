@@ -28,6 +28,19 @@ const spread_per_step = conductivity / capacity_per_volume * step_seconds / tile
 const samples_per_side = 4
 const sample_share = 1.0 / F64(samples_per_side * samples_per_side)
 
+// These bounds are only for the proofs about the floor burner, which need a tile's rise in one step
+// to be finite and above 0. They follow from a layout's ranges, with room to spare in some, so a
+// wider range for `Length`, `StoneThickness` or `FloorDial` may have to move them. `stet prove`
+// fails if so.
+const max_tiles = 62_500          // The largest floor is 250 tiles each way.
+const min_body_capacity = 1000.0  // The thinnest stone, of 10 mm, has 9000 J/K per m².
+const max_body_capacity = 1e6     // The thickest, of 500 mm, has 891,000.
+const min_joules = 0.01           // A burner of 1 W offers 0.1 J in a step.
+const max_joules = 1e20           // One of the largest Int offers about 1e18.
+const min_rise = 1e-12            // min_joules warms the most stone above by 4e-10 degrees.
+const max_rise = 1e24             // max_joules warms the least by 2.5e20.
+const max_limit = 600.0           // This is the floor dial's highest setting.
+
 internal type Tile {
   surface: F64,
   body: F64,
@@ -52,7 +65,7 @@ pub type Stone {
   body_capacity: F64,  // J/K per m²
 }
   claim @tiles.size == @rows * @columns
-  claim 1 <= @tiles.size <= 62_500 and 1000.0 <= @body_capacity <= 1e6
+  claim 1 <= @tiles.size <= max_tiles and min_body_capacity <= @body_capacity <= max_body_capacity
   claim every method { @rows == old @rows and @columns == old @columns }
 
 pub spec fn Stone.covers(self, floor: Floor) -> Bool {
@@ -208,7 +221,7 @@ pub fn Stone.finish_step(edit self, edit chamber: Chamber) {
 // more than brings it to `limit`, and no other gets what it leaves. Returns how much of the offer
 // was taken, from 0 to 1.
 pub fn Stone.absorb_into_body(edit self, joules: F64, limit: F64) -> F64 {
-  require 0.01 <= joules <= 1e20, 0.0 <= limit <= 600.0
+  proved require min_joules <= joules <= max_joules, 0.0 <= limit <= max_limit
 
   claim @is_only_warmed_up_to(limit, old self)
   claim 0.0 <= result <= 1.0
@@ -228,7 +241,7 @@ pub fn Stone.absorb_into_body(edit self, joules: F64, limit: F64) -> F64 {
 
 // Returns how much of the rise it took, from 0 to 1.
 fn Tile.absorb_into_body(edit self, rise: F64, limit: F64) -> F64 {
-  require 1e-12 <= rise <= 1e24, 0.0 <= limit <= 600.0
+  proved require min_rise <= rise <= max_rise, 0.0 <= limit <= max_limit
 
   claim @is_only_warmed_up_to(limit, old self)
   claim 0.0 <= result <= 1.0
