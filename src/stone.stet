@@ -36,9 +36,9 @@ const max_tiles = 62_500          // The largest floor is 250 tiles each way.
 const min_body_capacity = 1000.0  // The thinnest stone, of 10 mm, has 9000 J/K per m².
 const max_body_capacity = 1e6     // The thickest, of 500 mm, has 891,000.
 const min_joules = 0.01           // A burner of 1 W offers 0.1 J in a step.
-const max_joules = 1e20           // One of the largest Int offers about 1e18.
-const min_rise = 1e-12            // min_joules warms the most stone above by 4e-10 degrees.
-const max_rise = 1e24             // max_joules warms the least by 2.5e20.
+const max_joules = 1e20           // The most watts that an Int holds offer about 1e18.
+const min_rise = 1e-12            // Within those bounds, the least rise is 4e-10 degrees.
+const max_rise = 1e24             // The greatest is 2.5e20.
 const max_limit = 600.0           // This is the floor dial's highest setting.
 
 internal type Tile {
