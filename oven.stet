@@ -325,6 +325,10 @@ export fn Oven.put_back(edit self, id: PizzaId) fails Refusal {
   // It lay there before, and walls and fires don't move, so only a pizza can be in its way.
   if @pizza_in_way(pizza.place) is some(other) { fail :hits_pizza(other) }
 
+  // An id names one pizza, so each is only compared with itself.
+  prove @has_no_darker_past_of(pizza)
+  prove every other in @pizzas { @has_no_darker_past_of(other) }
+
   @pizzas.insert(@pizzas.partition_point(other => other.id < id), pizza)
   @last_out = none
 }
@@ -376,6 +380,8 @@ export fn Oven.advance(edit self, milliseconds: Int) fails Refusal {
 
   for done in 0..steps {
     invariant identical(after_steps((old self).contents(), done), @contents())
+
+    // Each step counts itself, which is what the meter's claim goes by.
     invariant @steps_baked() == (old self).steps_baked() + done
 
     baking.step(edit @pizzas, edit @stone, edit @chamber, edit @floor_burner)

@@ -172,7 +172,10 @@ pub fn door_never_warms_the_air(open: Chamber, other: Chamber) -> ProofOnly<Bool
 
   claim result
 
+  // The order holds with the top burner at full power.
   proof open.ends_no_hotter_than(other, open.spare_watts)
+
+  // It also holds with that burner off, and `finish_step` only picks among those and the dial.
   proof open.ends_no_hotter_than(other, -open.wall_loss * (open.temperature - open.room))
 
   var first = copy open, second = copy other
