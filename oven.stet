@@ -379,6 +379,7 @@ export fn Oven.advance(edit self, milliseconds: Int) fails Refusal {
   @leftover_milliseconds = unbaked % step_milliseconds
 
   for done in 0..steps {
+    // What has baked so far depends only on the number of steps.
     invariant identical(after_steps((old self).contents(), done), @contents())
 
     // Each step counts itself, which is what the meter's claim goes by.
